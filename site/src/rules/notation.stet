@@ -1,0 +1,89 @@
+// The ways in which ledgers write an amount, such as "$1,234.50", "(1.234,50 €)" and "12 CR". This
+// only decides whether a text is an amount, and where its decimal mark is. It's strict, so that a
+// date or an invoice number isn't mistaken for one.
+import unicode
+
+pub table DecimalMark | symbol: Str | other: Str | example: Str {
+  point               | "."         | ","        | "1,234.56"
+  comma               | ","         | "."        | "1.234,56"
+}
+
+const currency_words = """
+  aed ars aud bdt bgn brl cad chf clp cny cop czk dkk egp eur gbp ghs hkd huf idr ils inr isk jpy
+  kes krw lkr mad mxn myr ngn nok nzd pen php pkr pln qar rmb ron rub sar sek sgd thb try twd uah
+  usd vnd zar a$ au$ c$ ca$ hk$ mx$ nz$ r$ s$ us$ fr fr. ft kč kr kr. r rm rp rs rs. zł 円 元
+  """
+
+// Returns how many digits come before the decimal mark, or none if the text isn't an amount.
+pub fn count_whole_digits(text: Str, mark: DecimalMark) -> Size? {
+  start = try text.bytes.find_where(byte => byte.is_digit())
+  end = (try text.bytes.find_last_where(byte => byte.is_digit())) + 1
+  (before, number, after) = (text[..start], text[start..end], text[end..])
+  if is_decoration(before, after) { return count_in_number(number, mark) }
+
+  // What's left is an amount such as "$.50", which begins with its mark.
+  before_mark = try before.strip_suffix(mark.symbol)
+  if is_decoration(before_mark, after) and is_digits(number) { 0 } else { none }
+}
+
+fn count_in_number(number: Str, mark: DecimalMark) -> Size? {
+  (whole, fraction) = number.cut_text(mark.symbol)
+  if fraction is some(decimals) and not is_digits(decimals) { return none }
+  if not is_digits(whole) and not is_grouped(whole, mark) { return none }
+  whole.bytes.count(byte => byte.is_digit())
+}
+
+fn is_digits(text: Str) -> Bool {
+  not text.is_empty() and text.bytes.all(byte => byte.is_digit())
+}
+
+fn is_grouped(whole: Str, mark: DecimalMark) -> Bool {
+  separators: List<Str> = [mark.other, " ", "\u{a0}", "\u{202f}", "\u{2009}", "'", "’"]
+  separators.any(separator => are_thousands(whole.split_text(separator)))
+}
+
+// The groups are in threes, or as in India, in twos before the last three.
+fn are_thousands(groups: [Str]) -> Bool {
+  if groups.size < 2 or not groups.all(is_digits) { return false }
+  (first, middle, last) = (groups[0], groups[1..groups.size - 1], groups[groups.size - 1])
+  if first.starts_with("0") or last.size != 3 { return false }
+  (first.size <= 3 and middle.all(group => group.size == 3))
+    or (first.size <= 2 and middle.all(group => group.size == 2))
+}
+
+// Whether the text on each side of a number holds no more than a sign and a currency.
+fn is_decoration(before: Str, after: Str) -> Bool {
+  if before.is_empty() and after.is_empty() { return true }
+  (opening, prefix) = signs_and_word(before)
+  (closing, suffix) = signs_and_word(after)
+  has_one_sign = match (opening[..], closing[..]) {
+    ("", "") | ("+", "") | ("-", "") | ("", "-") | ("(", ")") => true
+    else => false
+  }
+
+  // A ledger may mark a credit or a debit after the currency.
+  unmarked = suffix.strip_suffix("cr") else suffix.trim_suffix("dr")
+  has_one_sign and is_currency(prefix) and (is_currency(suffix) or is_currency(unmarked))
+}
+
+fn signs_and_word(text: Str) -> (Text, Text) {
+  var signs = "", word = ""
+  for letter in text.chars {
+    match letter {
+      '+' | '-' | '(' | ')' => signs.push_char(letter)
+      '−' | '–' => signs.push('-')
+      ' ' | '\t' | '\r' | '\u{a0}' | '\u{202f}' | '\u{2009}' | '\u{feff}' => continue
+      else => word.push_char(unicode.lower_char(letter))
+    }
+  }
+
+  (signs, word)
+}
+
+fn is_currency(word: Str) -> Bool {
+  match word.char_list() {
+    [] => true
+    [symbol] if unicode.category(symbol).label == "Sc" => true
+    else => currency_words.words().list().has(word)
+  }
+}

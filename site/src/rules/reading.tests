@@ -1,0 +1,114 @@
+fn read_back(text: Str, mark: DecimalMark = :point) -> Text {
+  match read(text, mark) {
+    :amount(found) => found.written()
+    :zero => "zero"
+    :unreadable => "unreadable"
+  }
+}
+
+test "signs, currencies and separators don't change an amount" {
+  text = each(
+    "1234.5",
+    "1,234.50",
+    "$1,234.50",
+    "-$1,234.50",
+    "$-1,234.50",
+    "(1,234.50)",
+    "$ (1,234.50)",
+    "1,234.50-",
+    "−1 234.50",
+    "+1'234.5",
+    "USD 1234.500",
+    "1234.50 eur",
+    "1234.50 IDR",
+    "1,234.50 CR",
+    "001234.5",
+    "Rs. 1,234.50",
+    "₹1,234.50",
+    "US$1,234.50",
+    "  1234.50\r",
+    "1\u{a0}234.50\u{a0}€",
+  )
+  expect read(text, :point) == :amount(Amount { power: 3, first: 1, rest: "2345".bytes })
+}
+
+test "the decimal mark decides an amount's size" {
+  expect read_back("1.234,50 €", :comma) == "1,234.50"
+  expect read_back("1,234", :point) == "1,234.00"
+  expect read_back("1,234", :comma) == "1.234"
+  expect read_back("1.234,50", :point) == "unreadable"
+  expect read_back("12,34,567.00") == "1,234,567.00"
+}
+
+test "leading zeros are passed over" {
+  expect read_back("0.07") == "0.07"
+  expect read_back("$.5") == "0.50"
+  expect read_back("-0.00305") == "0.00305"
+  expect read_back("Rs.50") == "50.00"
+}
+
+test "amounts that a float would round are read exactly" {
+  expect amount_of("0.99999999999999999999")?.first == 9
+  expect amount_of("2999999999999999999999999")?.first == 2
+  expect amount_of("7" + "0".repeat(400))?.power == 400
+  expect amount_of("0." + "0".repeat(400) + "3")?.power == -401
+  expect amount_of("9007199254740993") != amount_of("9007199254740992")
+}
+
+test "a zero has no first digit" {
+  expect read_back(each("0", "0.00", "-0", "$0.00", "(0.00)", "000", ".0")) == "zero"
+}
+
+test "dates, references and typos are unreadable" {
+  text = each(
+    "",
+    "-",
+    "$",
+    "n/a",
+    "Amount",
+    "2026-12-31",
+    "31/12/2026",
+    "31.12.2026",
+    "INV-1042",
+    "12a",
+    "1O0",
+    "1,23",
+    "1,2345",
+    "0,123",
+    "1234,567",
+    "1,234 567",
+    "1.2.3",
+    "12 34",
+    "(12",
+    "--12",
+    "15%",
+    "5k",
+    "1.2E+05",
+    "NaN",
+    "１23",
+    "#REF!",
+    ".5.5",
+  )
+  expect read_back(text) == "unreadable"
+}
+
+fn in_cents(cents: u32) -> Text {
+  "{Int(cents / 100).with_commas()}.{Int(cents % 100).zero_pad(2)}"
+}
+
+test "any sum of cents reads back as it was written" (cents: u32) {
+  expect read_back(in_cents(cents)) == if cents == 0 { "zero" } else { in_cents(cents) }
+}
+
+test "amounts compare as their numbers do" (a: u32, b: u32) {
+  (some(left), some(right)) = (amount_of(in_cents(a)), amount_of(in_cents(b))) else return
+  expect (left < right) == (a < b)
+  expect (left == right) == (a == b)
+  expect left.log10().is_near((F64(a) / 100.0).log10(), 0.000001)
+  expect "{left.first_two_digits()}" == "{a}0"[..2]
+}
+
+test "no text makes the reader panic" (text: Text, mark: DecimalMark) {
+  _ = read_back(text, mark)
+  _ = read_back("{text}1{text}", mark)
+}
