@@ -9,9 +9,7 @@ pub type Digit = Int where 1 <= it <= 9
 pub data Amount { power: Int, first: Digit, rest: List<u8> }
 pub Amount is Ordered
 
-pub fn Amount.first_two_digits(self) -> Int {
-  @first * 10 + (@rest.first()?.to_digit(10) else 0)
-}
+pub fn Amount.first_two_digits(self) -> Int { @first * 10 + (@rest.first()?.to_digit(10) else 0) }
 
 // The base-ten logarithm. It's rounded, so it's only for drawing and for describing a range.
 pub fn Amount.log10(self) -> F64 {
@@ -23,7 +21,9 @@ pub fn Amount.log10(self) -> F64 {
 // Writes every digit, with commas between the thousands and at least two decimals.
 pub fn Amount.written(self) -> Text {
   digits = "{@first}{@rest.utf8_lossy()}"
-  if @power < 0 { return "0." + ("0".repeat(-@power - 1) + digits).pad_end(2, '0') }
+  if @power < 0 {
+    return "0." + ("0".repeat(-@power - 1) + digits).pad_end(2, '0')
+  }
 
   whole_size = @power + 1
   padded = digits.pad_end(whole_size + 2, '0')
