@@ -1,0 +1,50 @@
+figure { display: grid; gap: 0.75rem; margin: 0; container-type: inline-size }
+
+figcaption {
+  display: flex;
+  flex-wrap: wrap;
+  gap: 0.25rem 1rem;
+  align-items: baseline;
+  color: var(--foreground);
+  font-size: 0.95rem;
+}
+
+strong { margin-inline-end: auto }
+.key { color: var(--muted-foreground); font-size: 0.85rem }
+.key::before { content: ""; display: inline-block; margin-inline-end: 0.4rem; vertical-align: middle }
+.law-key::before { width: 1.1rem; height: 2px; background: var(--foreground) }
+
+ol {
+  display: grid;
+  grid-template-columns: repeat(9, minmax(0, 1fr));
+  margin: 0;
+  padding: 0;
+  list-style: none;
+}
+
+li {
+  position: relative;
+  display: grid;
+  margin: 0;
+  font-size: clamp(0.6rem, 3.1cqi, 0.85rem);
+  font-variant-numeric: tabular-nums;
+  text-align: center;
+  white-space: nowrap;
+}
+
+.observed { padding-bottom: 0.3rem; font-weight: 600 }
+.expected { color: var(--muted-foreground) }
+.numeral { padding-top: 0.2rem; font: 700 1.3rem / 1.3 var(--font-sans) }
+
+.plot {
+  position: relative;
+  height: var(--plot-height, 11rem);
+  border-bottom: 1px solid var(--muted-foreground);
+}
+
+.bar { position: absolute; inset: auto 16% 0; border-radius: 4px 4px 0 0; background: var(--digit) }
+.law { position: absolute; inset-inline: 6%; height: 2px; translate: 0 50%; background: var(--foreground) }
+
+@media (prefers-reduced-motion: no-preference) {
+  .bar, .law { transition: height 0.3s, bottom 0.3s }
+}
