@@ -19,7 +19,8 @@
 }
 
 body { background: var(--paper) }
-h1, h2, h3 { font-weight: 600; text-wrap: balance }
+h1, h2, h3 { margin: 0; font-family: var(--font-heading); font-weight: 600; text-wrap: balance }
+p { margin: 0 }
 input[type="range"] { width: 100% }
 
 /* Each digit keeps its color on the wheel, in the charts and in the amounts. */

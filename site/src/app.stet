@@ -1,3 +1,4 @@
+import ./chapters/grow { Grow }
 import ./chapters/invent { Invent }
 import ./parts/chapter { Part }
 
@@ -9,5 +10,6 @@ view Page() {
   <main id="top">
     <h1>"Why Ones Come First"</h1>
     <Invent/>
+    <Grow/>
   </main>
 }

@@ -1,4 +1,5 @@
 form { display: grid; grid-template-columns: minmax(0, 1fr) auto; gap: 0.5rem; align-items: end; max-width: none }
+form button { align-self: end }
 form p { grid-column: 1 / -1 }
 
 .slots {

@@ -50,7 +50,7 @@ pub view Invent() {
       "Imagine that you have to fill a page of a purchase ledger, and make it look real. "
       "Type whatever comes to mind, large and small. Don't overthink it."
     }
-    <div class="pair">
+    <div class="pair from-top">
       <div class="sheet">
         <AmountForm/>
         <Slots/>

@@ -1,5 +1,6 @@
 pub table Part | label: Str | title: Str {
   invent       | "Invent"   | "Make up twenty invoices"
+  grow         | "Grow"     | "Watch one invoice grow"
 }
 
 // A numbered section of the page, which the bar at the top links to.

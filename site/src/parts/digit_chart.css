@@ -32,13 +32,14 @@ li {
   white-space: nowrap;
 }
 
-.observed { padding-bottom: 0.3rem; font-weight: 600 }
+.observed { position: absolute; inset-inline: 0; padding-bottom: 0.1rem; font-weight: 600 }
 .expected { color: var(--muted-foreground) }
 .numeral { padding-top: 0.2rem; font: 700 1.3rem / 1.3 var(--font-sans) }
 
 .plot {
   position: relative;
   height: var(--plot-height, 11rem);
+  margin-top: 1.1rem;
   border-bottom: 1px solid var(--muted-foreground);
 }
 
@@ -46,5 +47,5 @@ li {
 .law { position: absolute; inset-inline: 6%; height: 2px; translate: 0 50%; background: var(--foreground) }
 
 @media (prefers-reduced-motion: no-preference) {
-  .bar, .law { transition: height 0.3s, bottom 0.3s }
+  .bar, .law, .observed { transition: height 0.3s, bottom 0.3s }
 }

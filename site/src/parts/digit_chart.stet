@@ -16,15 +16,18 @@ pub view DigitChart(counts: Counts, label: Str, unit: Unit = :percent, shows_law
     </figcaption>
     <ol>
       for digit in benford.digits {
+        bar = (counts.share(digit) * @scale).round_to(1)
+        law = (benford.expected_share(digit) * @scale).round_to(1)
+
+        // The figure sits on its bar, unless the law's mark would strike it through.
+        figure = if shows_law and bar < law < bar + 13.0 { law } else { bar }
+
         <li class="digit-{digit}">
           <span class="sr-only">"Beginning with {digit}: "</span>
-          <span class="observed">{observed(counts, digit, unit)}</span>
           <span class="plot">
-            <span class="bar" style.height="{(counts.share(digit) * @scale).round_to(1)}%"></span>
-            if shows_law {
-              height = benford.expected_share(digit) * @scale
-              <span class="law" style.bottom="{height.round_to(1)}%"></span>
-            }
+            <span class="bar" style.height="{bar}%"></span>
+            <span class="observed" style.bottom="{figure}%">{observed(counts, digit, unit)}</span>
+            if shows_law { <span class="law" style.bottom="{law}%"></span> }
           </span>
           <span class="numeral" aria-hidden="true">"{digit}"</span>
           if shows_law {
