@@ -43,6 +43,9 @@ input[type="range"] { width: 100% }
 
 .pair.from-top { align-items: start }
 
+.pair > figure { display: grid; gap: 0.75rem; margin: 0 }
+.pair > figure > figcaption:last-child { color: var(--muted-foreground); font-size: 0.9rem; text-align: center }
+
 .sheet {
   display: grid;
   grid-template-columns: minmax(0, 1fr);

@@ -1,3 +1,4 @@
+import ./chapters/compare { Compare }
 import ./chapters/grow { Grow }
 import ./chapters/invent { Invent }
 import ./parts/chapter { Part }
@@ -11,5 +12,6 @@ view Page() {
     <h1>"Why Ones Come First"</h1>
     <Invent/>
     <Grow/>
+    <Compare/>
   </main>
 }

@@ -1,5 +1,6 @@
 // The reader makes up twenty amounts, and only then sees what the law expects.
 import icons { Icon }
+import json { Json }
 import storage
 import ../parts/chapter { Chapter }
 import ../parts/digit_chart { DigitChart }
@@ -9,8 +10,11 @@ import ../rules/benford
 import ../rules/invented { Refusal, wanted }
 import ../rules/verdict
 
-live saved = storage.slot("invented", List<Text>())
-pub live amounts = invented.restore(@saved.value)
+data Saved { amounts: List<Text> = [] }
+Saved is Json
+
+live saved = storage.slot("invented", Saved {})
+pub live amounts = invented.restore(@saved.value.amounts)
 pub live counts = benford.count(@amounts)
 pub live is_complete = @amounts.size == wanted
 
@@ -18,7 +22,7 @@ var draft = ""
 var refusal: Refusal? = none
 
 fn keep(amounts: [Amount]) {
-  @saved.set(invented.written(amounts))
+  @saved.set(Saved { amounts: invented.written(amounts) })
   @refusal = none
 }
 

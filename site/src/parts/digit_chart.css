@@ -44,8 +44,13 @@ li {
 }
 
 .bar { position: absolute; inset: auto 16% 0; border-radius: 4px 4px 0 0; background: var(--digit) }
+.yours, .yours-key::before { background: color-mix(in srgb, var(--foreground) 28%, var(--paper)) }
+.yours { position: absolute; inset: auto 12% 0 68%; border-radius: 3px 3px 0 0 }
+.yours-key::before { width: 0.5rem; height: 0.8rem; border-radius: 2px }
+.yours + .bar { inset-inline: 12% 35% }
+.yours ~ .observed { inset-inline-end: 23% }
 .law { position: absolute; inset-inline: 6%; height: 2px; translate: 0 50%; background: var(--foreground) }
 
 @media (prefers-reduced-motion: no-preference) {
-  .bar, .law, .observed { transition: height 0.3s, bottom 0.3s }
+  .bar, .yours, .law, .observed { transition: height 0.3s, bottom 0.3s }
 }

@@ -4,14 +4,21 @@ import ../rules/benford { Counts }
 
 pub type Unit = count | percent
 
-pub view DigitChart(counts: Counts, label: Str, unit: Unit = :percent, shows_law: Bool = true) {
+pub view DigitChart(
+  counts: Counts,
+  label: Str,
+  unit: Unit = :percent,
+  shows_law: Bool = true,
+  yours: Counts? = none,
+) {
   // The scale stays still until a bar would go off the top.
-  live top_share = benford.digits.map(digit => counts.share(digit)).max() else 0.0
+  live top_share = max(largest_share(counts), yours.map(largest_share) else 0.0)
   live scale = 100.0 / max(@top_share, 0.35)
 
   <figure>
     <figcaption>
       <strong>{label}</strong>
+      if yours is not none { <span class="key yours-key">"Your invented amounts"</span> }
       if shows_law { <span class="key law-key">"Benford's law"</span> }
     </figcaption>
     <ol>
@@ -25,6 +32,12 @@ pub view DigitChart(counts: Counts, label: Str, unit: Unit = :percent, shows_law
         <li class="digit-{digit}">
           <span class="sr-only">"Beginning with {digit}: "</span>
           <span class="plot">
+            if yours is some(invented) {
+              <span
+                class="yours"
+                style.height="{(invented.share(digit) * @scale).round_to(1)}%"
+              ></span>
+            }
             <span class="bar" style.height="{bar}%"></span>
             <span class="observed" style.bottom="{figure}%">{observed(counts, digit, unit)}</span>
             if shows_law { <span class="law" style.bottom="{law}%"></span> }
@@ -38,6 +51,10 @@ pub view DigitChart(counts: Counts, label: Str, unit: Unit = :percent, shows_law
       }
     </ol>
   </figure>
+}
+
+fn largest_share(counts: Counts) -> F64 {
+  benford.digits.map(digit => counts.share(digit)).max() else 0.0
 }
 
 fn observed(counts: Counts, digit: Digit, unit: Unit) -> Text {

@@ -1,0 +1,39 @@
+// A wheel with a dot for each amount. When the amounts change, the dots glide to their new places.
+import ../rules/benford
+import ../rules/scene { Scene }
+import ./wheel { Wheel }
+
+pub view Cloud(scene: Scene, label: Str, glide_time: Duration = 900ms, children: view()) {
+  var shown = scene
+
+  task glide {
+    restart on scene
+
+    earlier = @shown
+    if earlier == scene or Window.matches_media("(prefers-reduced-motion: reduce)") {
+      @shown = scene
+      return
+    }
+
+    start = Clock.monotonic()
+    loop {
+      _ = await Window.next_frame()
+      time = F64((Clock.monotonic() - start).ms()) / F64(glide_time.ms())
+      if time >= 1.0 { break }
+      @shown = scene.arriving_from(earlier, 1.0 - (1.0 - time).powi(3))
+    }
+
+    @shown = scene
+  }
+
+  <Wheel track={@shown.track} label={label}>
+    for digit in benford.digits {
+      <path
+        class="dots digit-{digit}"
+        d={@shown.path(dot => dot.digit == digit and not dot.is_marked)}
+      />
+    }
+    <path class="dots marked" d={@shown.path(dot => dot.is_marked)}/>
+    children()
+  </Wheel>
+}

@@ -1,0 +1,66 @@
+// The words in which findings are given. Every verdict on the page is worded here.
+import ./findings { Findings }
+import ./spikes { Spike }
+import ./verdict { Verdict }
+
+pub const caution = "A mismatch is not proof of fraud."
+
+pub table headline(verdict: Verdict) -> Str {
+  :too_few       => "No verdict: too few amounts"
+  :too_narrow    => "No verdict: the range is too narrow"
+  :follows       => "Close to Benford's law"
+  :within_chance => "No further from Benford's law than chance allows"
+  :differs       => "Doesn't match Benford's law"
+}
+
+table meaning(verdict: Verdict) -> Str {
+  :too_few       => "In a short list, luck alone makes some digits look far too common."
+  :too_narrow    => "Amounts of much the same size have no reason to spread evenly round the wheel."
+  :follows       => "That's what grown amounts look like. It doesn't vouch for any one invoice."
+  :within_chance => "The bars are uneven, but a list of this length often is. A longer one would say more."
+  :differs       => "Fixed prices, fees and approval limits all do this. It tells you what to ask about."
+}
+
+// What a verdict means for the person who's reading it.
+pub fn advice(verdict: Verdict) -> Text {
+  claim if verdict is :differs { result.starts_with("A mismatch is not proof of fraud.") }
+
+  if verdict is :differs { "{caution} {meaning(verdict)}" } else { meaning(verdict) }
+}
+
+// The caution is the only part of a verdict that speaks of fraud.
+claim every verdict: Verdict {
+  not headline(verdict).contains("fraud") and not meaning(verdict).contains("fraud")
+}
+
+pub fn spike_title(spike: Spike) -> Text {
+  "{spike.count.with_commas()} begin with {spike.digit}, where about {rounded(spike.expected)} would be expected."
+}
+
+pub fn spike_cause(spike: Spike) -> Text {
+  crowd = spike.crowd else return repeats_sentence(spike)
+  "{repeats_sentence(spike)} There's a crowd of {crowd.count.with_commas()} that begin with "
+    + "{crowd.first_two_digits}, against about {rounded(crowd.expected)} expected. "
+    + "Ask whether a limit or a standard price lies near there."
+}
+
+fn repeats_sentence(spike: Spike) -> Text {
+  if spike.causes.is_empty() { return "No single repeated value explains it." }
+  counted = spike.causes.map(it => "{it.amount.written()} appears {it.count.with_commas()} times")
+  explained = spike.share_explained()
+  extent = if explained >= 1.0 { "all" } else if explained > 0.5 { "most" } else { "part" }
+  "{counted.join(" and ")}, which explains {extent} of the excess."
+}
+
+fn rounded(count: F64) -> Text { count.to_fixed(0).with_commas() }
+
+// The figures that an auditor would be asked for. A verdict that's withheld has none.
+pub fn statistics(findings: Findings) -> Text? {
+  claim (result is none) == findings.verdict.is_withheld()
+
+  if findings.verdict.is_withheld() { return none }
+  "Mean absolute deviation {findings.counts.average_gap().to_fixed(4)} "
+    + "(close is up to {verdict.widest_close_gap}). "
+    + "Chi-square {findings.counts.chi_square().to_fixed(1).with_commas()} "
+    + "(chance seldom goes past {verdict.chi_square_limit})."
+}

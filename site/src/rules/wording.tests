@@ -1,0 +1,39 @@
+import ./findings { examine }
+import ./samples { amount, copies, even, with_counts }
+
+fn explained(found: Findings) -> List<Text> {
+  found.spikes.map(spike => "{spike_title(spike)} {spike_cause(spike)}")
+}
+
+test "a spike is put down to its repeats only as far as they go" {
+  expect explained(examine(even(1000) + copies("49", 150))) == [
+    "246 begin with 4, where about 111 would be expected. 49.00 appears 150 times, which explains all of the excess.",
+  ]
+
+  others = with_counts([0, 0, 0, 100])
+  expect explained(examine(even(1000) + others + copies("49", 150)))[0]
+    .ends_with("explains most of the excess.")
+  expect explained(examine(even(1000) + others + copies("49", 30)))[0]
+    .ends_with("explains part of the excess.")
+  expect explained(examine(even(1000) + others))[0]
+    .ends_with("No single repeated value explains it.")
+}
+
+test "a crowd is described by its first two digits" {
+  trimmed = List.filled_by(120, i => amount("49{i % 10}.{(i / 2).zero_pad(2)}"))
+  expect explained(examine(even(1000) + trimmed))[0]
+    .contains("There's a crowd of 128 that begin with 49, against about 10 expected.")
+}
+
+test "the statistics are given with their limits" {
+  found = examine(with_counts([250, 180, 120, 160, 80, 60, 60, 50, 40]))
+  expect statistics(found)
+    == "Mean absolute deviation 0.0155 (close is up to 0.012). Chi-square 51.6 (chance seldom goes past 20.09)."
+}
+
+test "no verdict accuses anyone" {
+  judged = each(Verdict.all)
+  word = each("fraud", "proof", "prove", "fake", "fabricat", "manipulat", "suspicious")
+  said = "{headline(judged)} {advice(judged)}".replace("A mismatch is not proof of fraud.", "")
+  expect not said.lower_ascii().contains(word)
+}
