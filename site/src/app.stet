@@ -1,4 +1,5 @@
 import ./chapters/compare { Compare }
+import ./chapters/disturb { Disturb }
 import ./chapters/grow { Grow }
 import ./chapters/invent { Invent }
 import ./parts/chapter { Part }
@@ -13,5 +14,6 @@ view Page() {
     <Invent/>
     <Grow/>
     <Compare/>
+    <Disturb/>
   </main>
 }

@@ -1,6 +1,8 @@
 // A wheel with a dot for each amount. When the amounts change, the dots glide to their new places.
 import ../rules/benford
 import ../rules/scene { Scene }
+import ../rules/spikes { Spike }
+import ../rules/spiral { Spiral }
 import ./wheel { Wheel }
 
 pub view Cloud(scene: Scene, label: Str, glide_time: Duration = 900ms, children: view()) {
@@ -36,4 +38,16 @@ pub view Cloud(scene: Scene, label: Str, glide_time: Duration = 900ms, children:
     <path class="dots marked" d={@shown.path(dot => dot.is_marked)}/>
     children()
   </Wheel>
+}
+
+// Circles the repeated value that does most to cause each spike.
+pub view Causes(track: Spiral, spikes: [Spike]) {
+  for cause in spikes.filter_map(spike => spike.causes.first().map(it => it))
+      key "{cause.amount.written()}" {
+    at = track.point(cause.amount.log10())
+    <g class="cause" transform="translate({at.x.round_to(1)} {at.y.round_to(1)})">
+      <circle r="16"/>
+      <text y="-23">"{cause.amount.written()} × {cause.count.with_commas()}"</text>
+    </g>
+  }
 }

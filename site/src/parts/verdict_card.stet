@@ -1,0 +1,33 @@
+import icons { Icon }
+import ../rules/findings { Findings }
+import ../rules/verdict { Verdict }
+import ../rules/wording
+
+// The verdict on some amounts, followed by each spike and its cause.
+pub view VerdictCard(findings: Findings, children: view()) {
+  <div class="sheet verdict {findings.verdict.name}">
+    <div class="summary" role="status">
+      <Sign verdict={findings.verdict}/>
+      <h3>{wording.headline(findings.verdict)}</h3>
+      <p class="advice">{wording.advice(findings.verdict)}</p>
+    </div>
+    for spike in findings.spikes {
+      <div class="spike digit-{spike.digit}">
+        <span class="numeral" aria-hidden="true">"{spike.digit}"</span>
+        <strong>{wording.spike_title(spike)}</strong>
+        <p>{wording.spike_cause(spike)}</p>
+      </div>
+    }
+    children()
+  </div>
+}
+
+view Sign(verdict: Verdict) {
+  <span class="sign">
+    match verdict {
+      :too_few | :too_narrow => <Icon name={icons.circle_dashed}/>
+      :follows | :within_chance => <Icon name={icons.equal_approximately}/>
+      :differs => <Icon name={icons.search}/>
+    }
+  </span>
+}
