@@ -66,6 +66,9 @@ view Ledger() {
       label="The honest ledger on the wheel, in {@currency.name}"
     >
       <cloud.Causes track={@track} spikes={@found.spikes}/>
+      if @limit is some(limit) {
+        <cloud.Callout at={@track.point(F64(limit).log10() + @currency.laps())} label="The limit"/>
+      }
     </Cloud>
     <figcaption>
       if @touched == 0 {
@@ -139,7 +142,7 @@ view Lessons() {
       }
     </Lesson>
     <Lesson title="An approval limit" habit={@limit.map(limit => Habits { limit })}>
-      "Rather than wait for a signature, buyers order less, and openly trim anything up to "
+      "Rather than wait for a signature, buyers order less, and openly trim anything under "
       "${(2 * @limit_dollars).with_commas()} until it fits. The amounts crowd just under the limit, and leave a hole above it."
     </Lesson>
   </dl>

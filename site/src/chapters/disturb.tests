@@ -31,7 +31,7 @@ test "a fee makes a spike, which moves with the currency and goes with the fee" 
   expect spikes(tab).starts_with("79.00 appears 120 times")
   tab.click("Yen")
   wait(2s)
-  expect tab.texts(css("#disturb .cause")) == ["11,850.00 × 120"]
+  expect tab.texts(css("#disturb .callout")) == ["11,850.00 × 120"]
   expect tab.is_visible("1,120 invoices in yen") and dots_by_slice(tab, "disturb").sum() == 1120
   expect outcomes(tab)[..2] == ["The pattern survives it", "Alone, it breaks the pattern"]
   tab.click("Dollars")

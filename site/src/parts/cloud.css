@@ -1,9 +1,9 @@
 .dots { fill: none; stroke: var(--digit); stroke-width: 4; stroke-linecap: round }
 .marked { stroke: #fff }
 
-.cause circle { fill: none; stroke: #fff; stroke-width: 1.5 }
+.callout circle { fill: none; stroke: #fff; stroke-width: 1.5 }
 
-.cause text {
+.callout text {
   fill: #fff;
   font: 700 15px var(--font-sans);
   text-anchor: middle;
@@ -15,7 +15,7 @@
 
 /* A label waits for its dots to arrive. */
 @media (prefers-reduced-motion: no-preference) {
-  .cause { animation: appear 0.3s 0.5s backwards }
+  .callout { animation: appear 0.3s 0.5s backwards }
 }
 
 @keyframes appear {

@@ -2,7 +2,7 @@
 import ../rules/benford
 import ../rules/scene { Scene }
 import ../rules/spikes { Spike }
-import ../rules/spiral { Spiral }
+import ../rules/spiral { Point, Spiral }
 import ./wheel { Wheel }
 
 pub view Cloud(scene: Scene, label: Str, glide_time: Duration = 900ms, children: view()) {
@@ -42,12 +42,16 @@ pub view Cloud(scene: Scene, label: Str, glide_time: Duration = 900ms, children:
 
 // Circles the repeated value that does most to cause each spike.
 pub view Causes(track: Spiral, spikes: [Spike]) {
-  for cause in spikes.filter_map(spike => spike.causes.first().map(it => it))
-      key "{cause.amount.written()}" {
-    at = track.point(cause.amount.log10())
-    <g class="cause" transform="translate({at.x.round_to(1)} {at.y.round_to(1)})">
-      <circle r="16"/>
-      <text y="-23">"{cause.amount.written()} × {cause.count.with_commas()}"</text>
-    </g>
+  for spike in spikes {
+    cause = spike.causes.first() else continue
+    label = "{cause.amount.written()} × {cause.count.with_commas()}"
+    <Callout at={track.point(cause.amount.log10())} label={label}/>
   }
+}
+
+pub view Callout(at: Point, label: Str) {
+  <g class="callout" key={label} transform="translate({at.x.round_to(1)} {at.y.round_to(1)})">
+    <circle r="16"/>
+    <text y="-23">{label}</text>
+  </g>
 }

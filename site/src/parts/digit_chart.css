@@ -14,6 +14,9 @@ strong { margin-inline-end: auto }
 .key::before { content: ""; display: inline-block; margin-inline-end: 0.4rem; vertical-align: middle }
 .law-key::before { width: 1.1rem; height: 2px; background: var(--foreground) }
 
+.chart { display: grid; grid-template-columns: auto minmax(0, 1fr); gap: 0.3rem; font-size: clamp(0.6rem, 3cqi, 0.85rem) }
+.row-names { display: grid; align-content: end; color: var(--muted-foreground) }
+
 ol {
   display: grid;
   grid-template-columns: repeat(9, minmax(0, 1fr));
@@ -26,20 +29,18 @@ li {
   position: relative;
   display: grid;
   margin: 0;
-  font-size: clamp(0.6rem, 3.1cqi, 0.85rem);
   font-variant-numeric: tabular-nums;
   text-align: center;
   white-space: nowrap;
 }
 
-.observed { position: absolute; inset-inline: 0; padding-bottom: 0.1rem; font-weight: 600 }
+.observed { font-weight: 600 }
 .expected { color: var(--muted-foreground) }
 .numeral { padding-top: 0.2rem; font: 700 1.3rem / 1.3 var(--font-sans) }
 
 .plot {
   position: relative;
-  height: var(--plot-height, 11rem);
-  margin-top: 1.1rem;
+  height: 11rem;
   border-bottom: 1px solid var(--muted-foreground);
 }
 
@@ -48,9 +49,8 @@ li {
 .yours { position: absolute; inset: auto 12% 0 68%; border-radius: 3px 3px 0 0 }
 .yours-key::before { width: 0.5rem; height: 0.8rem; border-radius: 2px }
 .yours + .bar { inset-inline: 12% 35% }
-.yours ~ .observed { inset-inline-end: 23% }
 .law { position: absolute; inset-inline: 6%; height: 2px; translate: 0 50%; background: var(--foreground) }
 
 @media (prefers-reduced-motion: no-preference) {
-  .bar, .yours, .law, .observed { transition: height 0.3s, bottom 0.3s }
+  .bar, .yours, .law { transition: height 0.3s, bottom 0.3s }
 }

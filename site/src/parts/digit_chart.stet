@@ -13,7 +13,8 @@ pub view DigitChart(
 ) {
   // The scale stays still until a bar would go off the top.
   live top_share = max(largest_share(counts), yours.map(largest_share) else 0.0)
-  live scale = 100.0 / max(@top_share, 0.35)
+
+  fn height(share: F64) -> F64 { (100.0 * share / max(@top_share, 0.35)).round_to(1) }
 
   <figure>
     <figcaption>
@@ -21,35 +22,34 @@ pub view DigitChart(
       if yours is not none { <span class="key yours-key">"Your invented amounts"</span> }
       if shows_law { <span class="key law-key">"Benford's law"</span> }
     </figcaption>
-    <ol>
-      for digit in benford.digits {
-        bar = (counts.share(digit) * @scale).round_to(1)
-        law = (benford.expected_share(digit) * @scale).round_to(1)
-
-        // The figure sits on its bar, unless the law's mark would strike it through.
-        figure = if shows_law and bar < law < bar + 13.0 { law } else { bar }
-
-        <li class="digit-{digit}">
-          <span class="sr-only">"Beginning with {digit}: "</span>
-          <span class="plot">
-            if yours is some(invented) {
-              <span
-                class="yours"
-                style.height="{(invented.share(digit) * @scale).round_to(1)}%"
-              ></span>
+    <div class="chart">
+      <div class="row-names" aria-hidden="true">
+        <span>"Seen"</span>
+        if shows_law { <span>"Law"</span> }
+      </div>
+      <ol>
+        for digit in benford.digits {
+          <li class="digit-{digit}">
+            <span class="plot">
+              if yours is some(invented) {
+                <span class="yours" style.height="{height(invented.share(digit))}%"></span>
+              }
+              <span class="bar" style.height="{height(counts.share(digit))}%"></span>
+              if shows_law {
+                <span class="law" style.bottom="{height(benford.expected_share(digit))}%"></span>
+              }
+            </span>
+            <span class="numeral">"{digit}"</span>
+            <span class="sr-only">" comes first in "</span>
+            <span class="observed">{observed(counts, digit, unit)}</span>
+            if shows_law {
+              <span class="sr-only">", where the law expects "</span>
+              <span class="expected">{expected(counts, digit, unit)}</span>
             }
-            <span class="bar" style.height="{bar}%"></span>
-            <span class="observed" style.bottom="{figure}%">{observed(counts, digit, unit)}</span>
-            if shows_law { <span class="law" style.bottom="{law}%"></span> }
-          </span>
-          <span class="numeral" aria-hidden="true">"{digit}"</span>
-          if shows_law {
-            <span class="sr-only">", where the law expects "</span>
-            <span class="expected">{expected(counts, digit, unit)}</span>
-          }
-        </li>
-      }
-    </ol>
+          </li>
+        }
+      </ol>
+    </div>
   </figure>
 }
 
