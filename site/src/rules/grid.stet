@@ -1,0 +1,138 @@
+// Pasted text as rows and columns, whether it's a plain list, part of a spreadsheet or a CSV file.
+import csv
+import unicode
+import ./ledger { Entry }
+import ./notation { DecimalMark }
+
+pub table Layout | label: Str               | separator: csv.Separator? {
+  list           | "One amount to a line"   | none
+  tabs           | "Columns, by tabs"       | '\t'
+  semicolons     | "Columns, by semicolons" | ';'
+  commas         | "Columns, by commas"     | ','
+}
+
+// The guesses below look at no more than this many rows.
+const sample_size = 200
+
+data Row { line: Int, cells: List<Text> }
+
+// `width` is the number of cells that most rows have. A tie goes to the earlier row.
+pub type Grid { rows: List<Row>, pub readonly width: Size }
+
+fn is_number(text: Str) -> Bool {
+  DecimalMark.all.any(mark => notation.count_whole_digits(text, mark) is not none)
+}
+
+fn is_empty_cell(text: Str) -> Bool { unicode.trim(text).is_empty() }
+
+// Gives the text plain line endings. Amounts that were typed along one line each get their own.
+pub fn tidy(text: Str) -> Text {
+  plain = text.replace("\r\n", "\n").replace("\r", "\n")
+  if plain.trim().has('\n') { return plain }
+  plain.replace(", ", "\n").replace(";", "\n").replace("\t", "\n")
+}
+
+pub fn likely_layout(text: Str) -> Layout {
+  var lines = text.lines().filter(line => not line.is_blank())
+  lines.truncate(sample_size)
+  if most_have(lines, '\t') { return :tabs }
+  if most_have(lines, ';') { return :semicolons }
+  if not most_have(lines, ',') { return :list }
+
+  // "1001,45" could be one amount or two cells, and only a heading such as "id,total" can tell.
+  has_heading = lines[0].has(',')
+    and not lines[0].contains(", ")
+    and not lines[0].bytes.any(it => it.is_digit())
+  if has_heading or lines.count(is_number) * 2 < lines.size { :commas } else { :list }
+}
+
+fn most_have(lines: [Str], byte: u8) -> Bool {
+  lines.count(line => line.has(byte)) * 2 > lines.size
+}
+
+// Blank lines are passed over, but they keep their line numbers.
+pub fn split(text: Str, layout: Layout) -> Grid {
+  var rows = match layout.separator {
+    none => plain_rows(text, '\n')
+    some(separator) => quoted_rows(text, separator) catch _ { plain_rows(text, separator) }
+  }
+
+  rows.retain(row => not row.cells.all(cell => is_empty_cell(cell)))
+  widths = rows.first_items(sample_size).map(row => row.cells.size)
+  Grid { rows, width: widths.min_by(width => -widths.count(it => it == width)) else 1 }
+}
+
+fn quoted_rows(text: Str, separator: csv.Separator) -> List<Row> {
+  repaired =
+    csv.repair(text, separator, csv.Leniency { quotes: :allow_bare, trim_around_quotes: true })
+  var reader = csv.reader(repaired, separator), rows = List<Row>()
+  while reader.next() { rows.push(Row { line: reader.line, cells: reader.row }) }
+  rows
+}
+
+// This takes a quote as an ordinary character, so a broken one spoils only its own row.
+fn plain_rows(text: Str, separator: Ascii) -> List<Row> {
+  var rows = List<Row>()
+  for index, line in text.lines() {
+    rows.push(Row { line: index + 1, cells: line.split(separator).list().map(cell => Text(cell)) })
+  }
+
+  rows
+}
+
+// There's an entry for every row, so that a heading or an empty cell is counted as unreadable.
+pub fn Grid.entries(self, column: Size) -> List<Entry> {
+  claim result.size == @rows.size
+
+  @rows.map(row => Entry { line: row.line, text: row.cell(column, @width) })
+}
+
+// A row with cells to spare was split inside a name or an amount, so its columns can't be trusted.
+// It's given whole, in a form that doesn't read as an amount.
+fn Row.cell(self, column: Size, width: Size) -> Text {
+  if @cells.size > width and not @cells[width..].all(cell => is_empty_cell(cell)) {
+    return @cells.join(" | ")
+  }
+
+  unquoted(@cells.get(column)?.trim() else "")
+}
+
+// A CSV file with one column has no separators, but it still quotes an amount such as "1,200".
+fn unquoted(cell: Str) -> Str { cell.strip_prefix("\"")?.strip_suffix("\"") else cell }
+
+// The columns' headings, or their numbers if the first full row isn't a row of headings.
+pub fn Grid.names(self) -> List<Text> {
+  first = @rows.first_where(row => row.cells.size == @width)?.cells else List<Text>()
+  has_headings = not first.any(cell => is_number(cell))
+  List.filled_by(@width, column => {
+    heading = first.get(column)?.trim() else ""
+    if has_headings and not heading.is_empty() {
+      heading.first_chars(40)
+    } else {
+      "Column {column + 1}"
+    }
+  })
+}
+
+// Invoice numbers read as amounts too, so this goes first by a column's heading, and then by how
+// many of its numbers have a decimal mark, a sign or a currency.
+pub fn Grid.likely_column(self) -> Size {
+  scores = List.filled_by(@width, column => @score(column))
+  names = @names()
+  best = List
+    .filled_by(@width, column => column)
+    .max_by(column => (scores[column].1 > 0 and names_money(names[column]), scores[column], column))
+  best else 0
+}
+
+fn Grid.score(self, column: Size) -> (Int, Int) {
+  numbers = @rows.first_items(sample_size)
+    .map(row => row.cell(column, @width))
+    .filter(cell => is_number(cell))
+  (numbers.count(cell => not cell.bytes.all(byte => byte.is_digit())), numbers.size)
+}
+
+fn names_money(heading: Str) -> Bool {
+  words: List<Str> = ["amount", "total", "gross", "betrag", "montant", "importe"]
+  words.any(word => heading.lower_ascii().contains(word))
+}

@@ -1,0 +1,53 @@
+// Reads a paste as the page does when the reader makes no choices of her own.
+fn summary(pasted: Str) -> Text {
+  text = tidy(pasted)
+  grid = split(text, likely_layout(text))
+  entries = grid.entries(grid.likely_column())
+  tally = ledger.tally(entries, ledger.likely_mark(entries))
+  parts = tally.amounts.map(amount => amount.written())
+    + tally.zeros.map(entry => "zero@{entry.line}")
+    + tally.unreadable.map(entry => "?@{entry.line}")
+  parts.join(" ")
+}
+
+test "a list keeps its line numbers, whatever ends its lines" {
+  ending = each("\n", "\r\n", "\r")
+  expect summary("Amount\n1,200.50\n\n0.00\n \u{a0}\nn/a\n(7)\n".replace("\n", ending))
+    == "1,200.50 7.00 zero@4 ?@1 ?@6"
+}
+
+test "commas inside amounts aren't taken for columns" {
+  expect summary("1,200\n3,400,000\n56") == "1,200.00 3,400,000.00 56.00"
+  expect summary("Betrag, EUR\n1.200,50\n12,5\n1.200") == "1,200.50 12.50 1,200.00 ?@1"
+  expect summary("\"1,200\"\n\"3,400.10\"") == "1,200.00 3,400.10"
+  expect summary("1,200, 45.50; 7") == "1,200.00 45.50 7.00"
+}
+
+test "the amounts are found among a spreadsheet's columns" {
+  expect summary("1001\t12.50\t3\n1002\t\t4\n1003\t9.00\t5") == "12.50 9.00 ?@2"
+  expect summary("Nr;Betrag;MwSt\n1;1.200,00;19,0\n2;8,40;7,0") == "1,200.00 8.40 ?@1"
+  expect summary("total,id\n45,1001\n7,1002") == "45.00 7.00 ?@1"
+}
+
+test "quoted cells may hold commas and line breaks" {
+  expect summary("Who,Amount\n\"Hill, A\",\"1,200.00\"\n\n\"Two\nlines\",8\n5\" pipe,0")
+    == "1,200.00 8.00 zero@6 ?@1"
+}
+
+test "a row that's split in the wrong place is unreadable, and isn't misread" {
+  expect summary("Who,Amount\nAnn,5\nUnit 4,7,900\nBo,6,") == "5.00 6.00 ?@1 ?@3"
+  expect summary("Who,Amount\n\"Ann,5\nBo,6") == "5.00 6.00 ?@1"
+}
+
+test "columns are named by their headings, if they have them" {
+  expect split("Report\nWho\t\tNet\nAnn\tx\t5", :tabs).names() == ["Who", "Column 2", "Net"]
+  expect split("Ann\t5\nBo\t6", :tabs).names() == ["Column 1", "Column 2"]
+}
+
+type Piece = comma | semicolon | tab | quote | newline | space | digit | zero | letter
+
+test "no paste makes it panic, and a list has an entry for each line" (pieces: List<Piece>) {
+  text = pieces.map(piece => Text(",;\t\"\n 70a"[Int(piece)..Int(piece) + 1])).join("")
+  _ = summary(text)
+  expect split(text, :list).entries(0).size == text.lines().count(line => not line.is_blank())
+}
