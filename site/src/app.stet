@@ -1,3 +1,4 @@
+import ./chapters/audit { Audit }
 import ./chapters/compare { Compare }
 import ./chapters/disturb { Disturb }
 import ./chapters/grow { Grow }
@@ -15,5 +16,6 @@ view Page() {
     <Grow/>
     <Compare/>
     <Disturb/>
+    <Audit/>
   </main>
 }

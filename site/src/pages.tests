@@ -30,3 +30,17 @@ pub fn dots_match_bars(tab: BrowserTab, chapter: Str, slack: Int) -> Bool {
   shares = bars(tab, chapter).words().list().filter_map(it => it.trim_suffix("%").to_float())
   9.all_below(i => (F64(dots[i]) - shares[i] / 100.0 * F64(dots.sum())).abs() <= F64(slack) + 0.6)
 }
+
+pub fn headline(tab: BrowserTab, chapter: Str) -> Text {
+  tab.texts(css("#{chapter} .verdict h3")).join("")
+}
+
+pub fn paste(tab: BrowserTab, lines: [Text]) {
+  tab.type("Your amounts", "")
+  tab.paste("Your amounts", lines.join("\n"))
+}
+
+pub fn tally(tab: BrowserTab) -> Text {
+  (labels, counts) = (tab.texts(css(".tally dt")), tab.texts(css(".tally dd")))
+  List.filled_by(labels.size, i => "{labels[i]} {counts[i]}").join(", ")
+}

@@ -1,9 +1,7 @@
 import test_tabs { BrowserTab, css, open_tab, wait }
-import ../pages { bars, dots_by_slice, dots_match_bars }
+import ../pages { bars, dots_by_slice, dots_match_bars, headline }
 
 with test_tabs
-
-fn headline(tab: BrowserTab) -> Text { tab.texts(css("#disturb .verdict h3")).join("") }
 
 fn outcomes(tab: BrowserTab) -> List<Text> { tab.texts(css("#disturb .badge")) }
 
@@ -16,7 +14,7 @@ test "a new currency turns the wheel, and the pattern survives" {
   tab.click("Yen")
   wait(2s)
   expect bars(tab, "disturb") != in_dollars and dots_match_bars(tab, "disturb", slack: 1)
-  expect headline(tab) == "Close to Benford's law"
+  expect headline(tab, "disturb") == "Close to Benford's law"
   expect outcomes(tab) == ["The pattern survives it", "Try it to find out", "Try it to find out"]
   expect tab.has_text(css("#disturb dd"), "multiplied by 150,")
 }
@@ -26,7 +24,7 @@ test "a fee makes a spike, which moves with the currency and goes with the fee" 
   tab.set_frame_rate(4)
   before = bars(tab, "disturb")
   tab.click("Monthly fee")
-  expect headline(tab) == "Doesn't match Benford's law"
+  expect headline(tab, "disturb") == "Doesn't match Benford's law"
   expect tab.has_text(css("#disturb .advice"), "A mismatch is not proof of fraud.")
   expect spikes(tab).starts_with("79.00 appears 120 times")
   tab.click("Yen")
@@ -43,16 +41,16 @@ test "a large fee on every invoice narrows the range until the verdict is withhe
   tab = open_tab("/")
   tab.type("How the fee is billed", "on top of each invoice")
   tab.type("Size of the fee", "$39")
-  expect tab.is_checked("Monthly fee") and headline(tab) == "Doesn't match Benford's law"
+  expect tab.is_checked("Monthly fee") and headline(tab, "disturb") == "Doesn't match Benford's law"
   tab.type("Size of the fee", "$99")
-  expect headline(tab) == "No verdict: the range is too narrow" and spikes(tab) == ""
+  expect headline(tab, "disturb") == "No verdict: the range is too narrow" and spikes(tab) == ""
   expect outcomes(tab)[1] == "Alone, it rules out the test"
 }
 
 test "a limit leaves a crowd just under it, and no repeated value" {
   tab = open_tab("/")
   tab.click("Approval limit")
-  expect headline(tab) == "Doesn't match Benford's law"
+  expect headline(tab, "disturb") == "Doesn't match Benford's law"
   expect spikes(tab).starts_with("No single repeated value explains it.")
   expect spikes(tab).contains("that begin with 49,")
   tab.type("Size of the limit", "$1,000 needs a signature")

@@ -103,7 +103,7 @@ view AmountForm() {
 }
 
 view Slots() {
-  <ol class="slots" aria-label="Your amounts" tabindex="-1">
+  <ol class="slots" aria-label="Your invented amounts" tabindex="-1">
     for index, amount in @amounts key index {
       <li>
         <button class="plain" aria-label="Remove {amount.written()}" on.click={remove(index)}>

@@ -1,8 +1,9 @@
-pub table Part | label: Str | title: Str {
-  invent       | "Invent"   | "Make up twenty invoices"
-  grow         | "Grow"     | "Watch one invoice grow"
-  compare      | "Compare"  | "Now grow a thousand"
-  disturb      | "Disturb"  | "Break the pattern, innocently"
+pub table Part | label: Str   | title: Str {
+  invent       | "Invent"     | "Make up twenty invoices"
+  grow         | "Grow"       | "Watch one invoice grow"
+  compare      | "Compare"    | "Now grow a thousand"
+  disturb      | "Disturb"    | "Break the pattern, innocently"
+  audit        | "Test yours" | "Test your own amounts"
 }
 
 // A numbered section of the page, which the bar at the top links to.

@@ -15,6 +15,7 @@ pub fn tally(entries: [Entry], mark: DecimalMark) -> Ledger {
   claim result.amounts == entries.filter_map(entry => amount_in(entry, mark))
   claim result.zeros == entries.filter(entry => read(entry.text, mark) is :zero)
   claim result.unreadable == entries.filter(entry => read(entry.text, mark) is :unreadable)
+
   // No entry is lost, and none is counted twice.
   claim result.amounts.size + result.zeros.size + result.unreadable.size == entries.size
 

@@ -10,6 +10,19 @@ pub fn dot(amount: Amount, is_marked: Bool = false) -> Dot {
 
 pub data Scene { track: Spiral, dots: List<Dot> }
 
+const most_dots = 1500
+
+// A scene of any amounts at all. From a long list it takes an even sample, in order of size.
+pub fn sample(amounts: [Amount]) -> Scene {
+  in_order = amounts.sorted()
+  size = min(amounts.size, most_dots)
+  dots = List.filled_by(size, i => dot(in_order[(2 * i + 1) * amounts.size / (2 * size)]))
+
+  // The spiral fits all but the last 1% at each end, so that a stray amount can't squash it.
+  tail = size / 100
+  Scene { track: spiral.around(dots[tail..size - tail].map(it => it.log)), dots }
+}
+
 // This scene as it looks part of the way from an earlier one. Dots travel along the spiral.
 pub fn Scene.arriving_from(self, earlier: Scene, progress: F64) -> Scene {
   var dots = @dots

@@ -1,5 +1,6 @@
 // The words in which findings are given. Every verdict on the page is worded here.
 import ./findings { Findings }
+import ./range { Range }
 import ./spikes { Spike }
 import ./verdict { Verdict }
 
@@ -63,4 +64,35 @@ pub fn statistics(findings: Findings) -> Text? {
     + "(close is up to {verdict.widest_close_gap}). "
     + "Chi-square {findings.counts.chi_square().to_fixed(1).with_commas()} "
     + "(chance seldom goes past {verdict.chi_square_limit})."
+}
+
+// One of the conditions that amounts have to meet before they get a verdict.
+pub data Check { key title: Text, is_met: Bool, detail: Text }
+
+pub fn checks(findings: Findings) -> List<Check> {
+  total = findings.counts.total()
+  [
+    Check {
+      title: "Enough amounts",
+      is_met: total >= verdict.fewest_amounts,
+      detail: "The count is {total.with_commas()}, and it takes {verdict.fewest_amounts}.",
+    },
+    Check {
+      title: "A wide enough range",
+      is_met: findings.middle?.is_wide() else false,
+      detail: findings.middle.map(range_sentence) else "There's nothing to measure.",
+    },
+  ]
+}
+
+fn range_sentence(middle: Range) -> Text {
+  "The middle 90% run from {middle.low.written()} to {middle.high.written()}, a factor of "
+    + "{factor(middle)}. It takes 100, which is two laps of the wheel."
+}
+
+// The factor is a float, so it's kept on the side of 100 that the exact comparison found.
+fn factor(middle: Range) -> Text {
+  if middle.laps() > 9.0 { return "over a billion" }
+  times = 10.0.pow(middle.laps())
+  if middle.is_wide() { rounded(max(times, 100.0)) } else { min(times, 99.9).to_fixed(1) }
 }

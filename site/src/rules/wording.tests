@@ -37,3 +37,15 @@ test "no verdict accuses anyone" {
   said = "{headline(judged)} {advice(judged)}".replace("A mismatch is not proof of fraud.", "")
   expect not said.lower_ascii().contains(word)
 }
+
+test "a range that just falls short isn't rounded up to the limit" {
+  [_, range] = checks(examine([amount("10"), amount("999.99")])) else panic("there are two checks")
+  expect not range.is_met and range.detail.contains("from 10.00 to 999.99, a factor of 99.9.")
+}
+
+type Copies = Int where 0 <= it <= 200
+
+test "there's a verdict just when both checks are shown as met" (groups: List<(u16, Copies)>) {
+  found = examine(groups.first_items(5).flat_map(((size, count)) => copies("{size}.5", count)))
+  expect checks(found).all(check => check.is_met) == not found.verdict.is_withheld()
+}

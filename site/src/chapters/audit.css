@@ -1,0 +1,17 @@
+.stack { --gap: 1.25rem }
+
+.waiting { display: grid; gap: 1rem; padding-block: 1.5rem }
+.waiting h3 { font-size: 1.4rem }
+.waiting ul { display: grid; gap: 0.6rem; margin: 0 }
+
+.tally { display: flex; flex-wrap: wrap; gap: 0.5rem clamp(1.25rem, 4vw, 2.75rem); margin: 0 }
+.tally div { display: block }
+.tally dt { color: var(--muted-foreground); font-size: 0.85rem }
+.tally dd { margin: 0; font-size: 1.75rem; font-weight: 600; line-height: 1.2 }
+
+.checks { display: grid; gap: 0.5rem; margin: 0; padding: 0; list-style: none; font-size: 0.95rem }
+.checks li { display: grid; grid-template-columns: 1.1rem minmax(0, 1fr); gap: 0.6rem; margin: 0; overflow-wrap: anywhere }
+.checks :global(svg) { margin-top: 0.25em; color: var(--muted-foreground) }
+.checks .met :global(svg) { color: light-dark(#1d7f58, #56c596) }
+
+.statistics { padding-top: 1rem; border-top: 1px solid var(--rule); color: var(--muted-foreground); font-size: 0.85rem }

@@ -1,0 +1,112 @@
+// The test itself, on the reader's own amounts.
+import icons { Icon }
+import ../parts/chapter { Chapter }
+import ../parts/cloud { Cloud }
+import ../parts/digit_chart { DigitChart }
+import ../parts/verdict_card { VerdictCard }
+import ../rules/scene
+import ../rules/verdict
+import ../rules/wording
+import ./paste_box { PasteBox }
+import ./pasted
+
+pub view Audit() {
+  <Chapter part={:audit}>
+    view intro() {
+      "Paste a column of amounts, or whole rows from a spreadsheet. They stay in this tab, and "
+      "nothing is sent or saved. The first question is whether the test suits them at all."
+    }
+    <div class="pair from-top">
+      <PasteBox/>
+      if pasted.entries.is_empty() { <Waiting/> } else { <Result/> }
+    </div>
+    if not pasted.tested.is_empty() { <Pictures/> }
+  </Chapter>
+}
+
+view Waiting() {
+  <div class="waiting">
+    <h3>"What the test needs"</h3>
+    <ul>
+      <li>
+        <strong>"At least {verdict.fewest_amounts} amounts,"</strong> " so that luck evens out."
+      </li>
+      <li>
+        <strong>"Two laps of the wheel."</strong>
+        " The large amounts have to be at least 100 times the small ones."
+      </li>
+      <li>
+        <strong>"Amounts that were free to grow."</strong>
+        " Invoice numbers, pay grades and set allowances were assigned, so the law says nothing about them."
+      </li>
+    </ul>
+    <p class="muted">
+      "Credits count by their size. Zeros and unreadable entries are counted, and kept out of the test."
+    </p>
+  </div>
+}
+
+view Result() {
+  <div class="stack">
+    <dl class="tally">
+      <Figure label="Tested" count={pasted.tested.size}/>
+      <Figure label="Zeros" count={pasted.tally.zeros.size}/>
+      <Figure label="Unreadable" count={pasted.tally.unreadable.size}/>
+    </dl>
+    <Checks/>
+    <VerdictCard findings={pasted.found}>
+      if wording.statistics(pasted.found) is some(figures) { <p class="statistics">{figures}</p> }
+    </VerdictCard>
+  </div>
+}
+
+view Figure(label: Str, count: Int) {
+  <div><dt>{label}</dt> <dd>{count.with_commas()}</dd></div>
+}
+
+view Checks() {
+  <ul class="checks" aria-label="Whether the test suits these amounts">
+    for check in wording.checks(pasted.found) {
+      <li class.met={check.is_met}>
+        <Icon name={if check.is_met { icons.check } else { icons.x }}/>
+        <p>
+          <strong>"{check.title}? {if check.is_met { "Yes" } else { "No" }}."</strong>
+          " {check.detail}"
+        </p>
+      </li>
+    }
+    <li>
+      <Icon name={icons.user}/>
+      <p>
+        <strong>"Free to grow? Only you can tell."</strong>
+        " The test doesn't suit assigned numbers or set prices."
+      </p>
+    </li>
+  </ul>
+}
+
+view Pictures() {
+  live picture = scene.sample(pasted.tested)
+
+  <div class="pair">
+    <figure>
+      <Cloud scene={@picture} label="Your amounts on the wheel">
+        <cloud.Causes track={@picture.track} spikes={pasted.found.spikes}/>
+      </Cloud>
+      <figcaption>
+        if @picture.dots.size == pasted.tested.size {
+          "Each dot is one of your amounts."
+        } else {
+          "An even sample of {@picture.dots.size.with_commas()} is drawn. The chart counts them all."
+        }
+      </figcaption>
+    </figure>
+
+    // Drawing the law over amounts that it doesn't suit would invite the verdict that's withheld.
+    <DigitChart
+      counts={pasted.found.counts}
+      label="Your first digits"
+      shows_law={not pasted.found.verdict.is_withheld()}
+    />
+  </div>
+}

@@ -1,0 +1,87 @@
+import test_tabs { BrowserTab, css, open_tab, wait }
+import ../pages { bars, dots_by_slice, dots_match_bars, headline, paste, tally }
+import ../rules/samples { even_lines }
+
+with test_tabs
+
+fn checks(tab: BrowserTab) -> List<Text> { tab.texts(css(".checks p"))[..2].list() }
+
+test "zeros and unreadable entries are counted apart, and aren't in the chart" {
+  tab = open_tab("/")
+  expect tab.is_visible("What the test needs") and tab.count(css("#audit .verdict")) == 0
+  paste(tab, ["0.99999999999999999999", "0.00", "n/a", "(0.031)", "", "$3,000", "-0", "12", "0"])
+  expect tally(tab) == "Tested 4, Zeros 3, Unreadable 1"
+  expect bars(tab, "audit") == "25.0% 0.0% 50.0% 0.0% 0.0% 0.0% 0.0% 0.0% 25.0%"
+  tab.click("Clear")
+  expect tab.is_visible("What the test needs") and tab.value("Your amounts") == ""
+}
+
+test "zeros don't make up the numbers for a verdict" {
+  tab = open_tab("/")
+  paste(tab, even_lines(299) + ["0", "0", "oops"])
+  expect headline(tab, "audit") == "No verdict: too few amounts"
+  expect checks(tab)[0] == "Enough amounts? No. The count is 299, and it takes 300."
+  expect tab.count(css("#audit .law")) == 0 and tab.count(css(".statistics")) == 0
+  paste(tab, even_lines(300))
+  expect headline(tab, "audit") == "Close to Benford's law"
+  expect tab.count(css("#audit .law")) == 9 and tab.count(css(".statistics")) == 1
+}
+
+test "a narrow range is explained, and gets no verdict" {
+  tab = open_tab("/")
+  paste(tab, List.filled_by(400, i => "{100 + i}"))
+  expect headline(tab, "audit") == "No verdict: the range is too narrow"
+  expect checks(tab)[1].starts_with(
+    "A wide enough range? No. The middle 90% run from 120.00 to 479.00, a factor of 4.0."
+  )
+  expect tab.count(css("#audit .spike")) == 0
+}
+
+test "a list with no amounts in it says so" {
+  tab = open_tab("/")
+  paste(tab, ["apples", "pears"])
+  expect tally(tab) == "Tested 0, Zeros 0, Unreadable 2"
+  expect checks(tab)[1] == "A wide enough range? No. There's nothing to measure."
+}
+
+test "the supplier example's two spikes are traced to their repeated values" {
+  tab = open_tab("/")
+  tab.set_frame_rate(4)
+  tab.click("A year of supplier invoices")
+  expect tally(tab) == "Tested 1,187, Zeros 7, Unreadable 4"
+  expect tab.has_text(css("#audit .advice"), "A mismatch is not proof of fraud.")
+  expect tab.texts(css("#audit .callout")) == ["59.00 × 132", "850.00 × 52"]
+  expect tab.has_text(css("#audit .spike.digit-5"), "59.00 appears 132 times")
+  tab.click("Sales, in euros")
+  wait(2s)
+  expect headline(tab, "audit") == "Close to Benford's law"
+  expect dots_by_slice(tab, "audit").sum() == 1000 and dots_match_bars(tab, "audit", slack: 1)
+}
+
+test "the other examples show the two ways to get no verdict" {
+  tab = open_tab("/")
+  tab.click("Taxi fares")
+  expect headline(tab, "audit") == "No verdict: the range is too narrow"
+  tab.click("A month of petty cash")
+  expect headline(tab, "audit") == "No verdict: too few amounts"
+}
+
+test "a guess at the column or the decimal mark can be corrected, until the next list" {
+  tab = open_tab("/")
+  paste(tab, ["Net\tTotal", "8.400\t9.100", "2.000\t2.380"])
+  expect tab.texts(css(".preview .written")) == ["9.10", "2.38"]
+  tab.type("Column", "Net")
+  tab.type("Written as", "1.234,56")
+  expect tab.texts(css(".preview .written")) == ["8,400.00", "2,000.00"]
+  tab.type("Layout", "One amount to a line")
+  expect tally(tab) == "Tested 0, Zeros 0, Unreadable 3"
+  tab.click("A month of petty cash")
+  expect tally(tab) == "Tested 40, Zeros 0, Unreadable 0"
+}
+
+test "a long list is drawn as an even sample" {
+  tab = open_tab("/")
+  paste(tab, even_lines(4000))
+  expect tally(tab) == "Tested 4,000, Zeros 0, Unreadable 0"
+  expect dots_by_slice(tab, "audit").sum() == 1500 and dots_match_bars(tab, "audit", slack: 4)
+}

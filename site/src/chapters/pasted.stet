@@ -1,0 +1,55 @@
+// The reader's own amounts, and all that follows from them. They're never saved or sent.
+import ../rules/findings
+import ../rules/grid { Layout }
+import ../rules/ledger
+import ../rules/notation { DecimalMark }
+
+pub var text = ""
+
+// Each of these is guessed until the reader chooses.
+var chosen_layout: Layout? = none
+var chosen_column: Size? = none
+var chosen_mark: DecimalMark? = none
+
+live tidy_text = grid.tidy(@text)
+pub live layout = @chosen_layout else grid.likely_layout(@tidy_text)
+live cells = grid.split(@tidy_text, @layout)
+pub live column_names = @cells.names()
+
+pub live column: Size = if @chosen_column is some(chosen) and chosen < @cells.width {
+  chosen
+} else {
+  @cells.likely_column()
+}
+
+pub live entries = @cells.entries(@column)
+pub live mark = @chosen_mark else ledger.likely_mark(@entries)
+pub live tally = ledger.tally(@entries, @mark)
+pub live tested = @tally.amounts
+pub live found = findings.examine(@tested)
+
+pub fn edit_text(text: Str) {
+  @text = text
+  if text.is_blank() { forget_choices() }
+}
+
+pub fn replace_text(text: Str) {
+  @text = text
+  forget_choices()
+}
+
+// What was chosen for one list would silently misread the next.
+pub fn forget_choices() {
+  @chosen_layout = none
+  @chosen_column = none
+  @chosen_mark = none
+}
+
+pub fn choose_layout(layout: Layout) {
+  @chosen_layout = layout
+  @chosen_column = none
+}
+
+pub fn choose_column(column: Size) { @chosen_column = column }
+
+pub fn choose_mark(mark: DecimalMark) { @chosen_mark = mark }

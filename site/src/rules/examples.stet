@@ -1,0 +1,47 @@
+// Made-up lists to try, for a reader who has no ledger to hand.
+import random
+import ./growth { Cents }
+
+pub table Example | label: Str {
+  suppliers       | "A year of supplier invoices"
+  sales           | "Sales, in euros"
+  taxis           | "Taxi fares"
+  petty_cash      | "A month of petty cash"
+}
+
+pub fn Example.pasted(self) -> Text {
+  lines = match self {
+    :suppliers => supplier_lines()
+    :sales => grown(400_00, seed: 2).map(cents => in_euros(cents))
+    :taxis => taxi_lines()
+    :petty_cash => grown(8_00, seed: 3).first_items(40).map(cents => written(cents))
+  }
+
+  lines.join("\n")
+}
+
+fn grown(start: Cents, seed: Int) -> List<Cents> {
+  growth.scatter([start], seed)[growth.last_round]
+}
+
+fn written(cents: Cents) -> Text { growth.as_amount(cents).written() }
+
+fn in_euros(cents: Cents) -> Text { written(cents).replace(",", " ").replace(".", ",") + " €" }
+
+// A software license and a cleaning contract are hidden among grown invoices and the usual litter.
+fn supplier_lines() -> List<Text> {
+  var lines = grown(250_00, seed: 4).map(cents => written(cents))
+  for (text, count) in [("59.00", 132), ("850.00", 52), ("0.00", 7), ("(120.00)", 3), ("VOID", 2)] {
+    lines.append(List.filled(count, Text(text)))
+  }
+
+  lines.append(["1,2O4.50", "31/12/2026"])
+  var rng = random.new(1)
+  rng.shuffle(edit lines)
+  lines
+}
+
+fn taxi_lines() -> List<Text> {
+  var rng = random.new(1)
+  List.filled_by(600, _ => (4.0 + 19.0 * (0.45 * rng.normal()).exp()).to_fixed(2))
+}
