@@ -6,7 +6,7 @@
   --font-size: 16px;
   --font-heading: "Iowan Old Style", "Palatino Linotype", Palatino, Georgia, "Liberation Serif", serif;
   --radius: 8px;
-  --paper: light-dark(#faf6ee, #12141c);
+  --background: light-dark(#faf6ee, #12141c);
   --sheet: light-dark(#fffefb, #1b1e29);
   --rule: light-dark(#e2d9c6, #333849);
   --night: #151b2e;
@@ -18,7 +18,6 @@
   :root { scroll-behavior: smooth }
 }
 
-body { background: var(--paper) }
 h1, h2, h3 { margin: 0; font-family: var(--font-heading); font-weight: 600; text-wrap: balance }
 p { margin: 0 }
 input[type="range"] { width: 100% }

@@ -8,7 +8,7 @@ nav {
   height: 3rem;
   padding-inline: max(var(--gutter), (100% - var(--page-width)) / 2 + var(--gutter));
   border-bottom: 1px solid var(--rule);
-  background: var(--paper);
+  background: var(--background);
 }
 
 nav a { color: var(--muted-foreground); font-size: 0.9rem; text-decoration: none; white-space: nowrap }

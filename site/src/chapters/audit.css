@@ -1,4 +1,6 @@
-.stack { --gap: 1.25rem }
+/* The result runs down beside both the paste box and the wheel. */
+.desk { grid-template-rows: auto 1fr }
+.stack { --gap: 1.25rem; grid-row: span 2 }
 
 .waiting { display: grid; gap: 1rem; padding-block: 1.5rem }
 .waiting h3 { font-size: 1.4rem }
@@ -14,4 +16,5 @@
 .checks :global(svg) { margin-top: 0.25em; color: var(--muted-foreground) }
 .checks .met :global(svg) { color: light-dark(#1d7f58, #56c596) }
 
-.statistics { padding-top: 1rem; border-top: 1px solid var(--rule); color: var(--muted-foreground); font-size: 0.85rem }
+.aside, .statistics { padding-top: 1rem; border-top: 1px solid var(--rule) }
+.statistics { color: var(--muted-foreground); font-size: 0.85rem }

@@ -7,6 +7,7 @@ import ../parts/verdict_card { VerdictCard }
 import ../rules/scene
 import ../rules/verdict
 import ../rules/wording
+import ./details { Details }
 import ./paste_box { PasteBox }
 import ./pasted
 
@@ -16,11 +17,12 @@ pub view Audit() {
       "Paste a column of amounts, or whole rows from a spreadsheet. They stay in this tab, and "
       "nothing is sent or saved. The first question is whether the test suits them at all."
     }
-    <div class="pair from-top">
+    <div class="pair from-top desk">
       <PasteBox/>
       if pasted.entries.is_empty() { <Waiting/> } else { <Result/> }
+      if not pasted.tested.is_empty() { <OwnWheel/> }
     </div>
-    if not pasted.tested.is_empty() { <Pictures/> }
+    if not pasted.entries.is_empty() { <Details/> }
   </Chapter>
 }
 
@@ -52,12 +54,37 @@ view Result() {
       <Figure label="Tested" count={pasted.tested.size}/>
       <Figure label="Zeros" count={pasted.tally.zeros.size}/>
       <Figure label="Unreadable" count={pasted.tally.unreadable.size}/>
+      if pasted.set_aside_count > 0 { <Figure label="Set aside" count={pasted.set_aside_count}/> }
     </dl>
     <Checks/>
-    <VerdictCard findings={pasted.found}>
-      if wording.statistics(pasted.found) is some(figures) { <p class="statistics">{figures}</p> }
-    </VerdictCard>
+    <OwnVerdict/>
+
+    // Drawing the law over amounts that it doesn't suit would invite the verdict that's withheld.
+    <DigitChart
+      counts={pasted.found.counts}
+      label="Your first digits"
+      shows_law={not pasted.found.verdict.is_withheld()}
+    />
   </div>
+}
+
+view OwnVerdict() {
+  <VerdictCard findings={pasted.found}>
+    view beside_spike(spike) {
+      for cause in spike.causes key cause.amount.written() {
+        <button class="small" on.click={pasted.put_aside(cause.amount, true)}>
+          "Set aside {cause.amount.written()}"
+        </button>
+      }
+    }
+    if not pasted.set_aside.is_empty() {
+      <div class="row aside">
+        <p>{wording.set_aside_sentence(pasted.set_aside)}</p>
+        <button class="small end" on.click={pasted.put_all_back()}>"Put back"</button>
+      </div>
+    }
+    if wording.statistics(pasted.found) is some(figures) { <p class="statistics">{figures}</p> }
+  </VerdictCard>
 }
 
 view Figure(label: Str, count: Int) {
@@ -85,28 +112,20 @@ view Checks() {
   </ul>
 }
 
-view Pictures() {
-  live picture = scene.sample(pasted.tested)
+view OwnWheel() {
+  live causes = pasted.found.spikes.flat_map(spike => spike.causes.map(cause => cause.amount))
+  live picture = scene.sample(pasted.tested, @causes)
 
-  <div class="pair">
-    <figure>
-      <Cloud scene={@picture} label="Your amounts on the wheel">
-        <cloud.Causes track={@picture.track} spikes={pasted.found.spikes}/>
-      </Cloud>
-      <figcaption>
-        if @picture.dots.size == pasted.tested.size {
-          "Each dot is one of your amounts."
-        } else {
-          "An even sample of {@picture.dots.size.with_commas()} is drawn. The chart counts them all."
-        }
-      </figcaption>
-    </figure>
-
-    // Drawing the law over amounts that it doesn't suit would invite the verdict that's withheld.
-    <DigitChart
-      counts={pasted.found.counts}
-      label="Your first digits"
-      shows_law={not pasted.found.verdict.is_withheld()}
-    />
-  </div>
+  <figure>
+    <Cloud scene={@picture} label="Your amounts on the wheel">
+      <cloud.Causes track={@picture.track} spikes={pasted.found.spikes}/>
+    </Cloud>
+    <figcaption>
+      if @picture.dots.size == pasted.tested.size {
+        "Each dot is one of your amounts."
+      } else {
+        "An even sample of {@picture.dots.size.with_commas()} is drawn. The chart counts them all."
+      }
+    </figcaption>
+  </figure>
 }

@@ -9,5 +9,5 @@ textarea {
 .choices label { flex: 1 1 8rem; min-width: 0; font-size: 0.9rem }
 .choices label:first-child { flex-basis: 11rem }
 .preview { display: flex; flex-wrap: wrap; gap: 0.25rem 0.9rem; overflow: hidden; font-size: 0.9rem }
-.examples { padding-top: 1rem; border-top: 1px solid var(--rule) }
+.choices { padding-top: 1rem; border-top: 1px solid var(--rule) }
 .examples span { flex-basis: 100%; font-size: 0.9rem }

@@ -27,7 +27,6 @@ pub view PasteBox() {
         "Clear"
       </button>
     </div>
-    if not pasted.entries.is_empty() { <ReadingChoices/> }
     <div class="row examples" role="group" aria-label="Made-up examples">
       <span class="muted">"Or try a made-up list:"</span>
       for example in Example.all {
@@ -36,6 +35,7 @@ pub view PasteBox() {
         </button>
       }
     </div>
+    if not pasted.entries.is_empty() { <ReadingChoices/> }
   </div>
 }
 

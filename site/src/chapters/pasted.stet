@@ -1,8 +1,10 @@
 // The reader's own amounts, and all that follows from them. They're never saved or sent.
+import ../rules/amount { Amount }
 import ../rules/findings
 import ../rules/grid { Layout }
 import ../rules/ledger
 import ../rules/notation { DecimalMark }
+import ../rules/repeats
 
 pub var text = ""
 
@@ -10,6 +12,8 @@ pub var text = ""
 var chosen_layout: Layout? = none
 var chosen_column: Size? = none
 var chosen_mark: DecimalMark? = none
+
+var chosen_aside = List<Amount>()
 
 live tidy_text = grid.tidy(@text)
 pub live layout = @chosen_layout else grid.likely_layout(@tidy_text)
@@ -25,7 +29,12 @@ pub live column: Size = if @chosen_column is some(chosen) and chosen < @cells.wi
 pub live entries = @cells.entries(@column)
 pub live mark = @chosen_mark else ledger.likely_mark(@entries)
 pub live tally = ledger.tally(@entries, @mark)
-pub live tested = @tally.amounts
+pub live all_repeats = repeats.find(@tally.amounts)
+
+// A value that no longer repeats has no checkbox, so it goes back into the test.
+pub live set_aside = @chosen_aside.filter(amount => @all_repeats.any(it => it.amount == amount))
+pub live tested = ledger.without(@tally.amounts, @set_aside)
+pub live set_aside_count = @tally.amounts.size - @tested.size
 pub live found = findings.examine(@tested)
 
 pub fn edit_text(text: Str) {
@@ -43,6 +52,7 @@ pub fn forget_choices() {
   @chosen_layout = none
   @chosen_column = none
   @chosen_mark = none
+  put_all_back()
 }
 
 pub fn choose_layout(layout: Layout) {
@@ -53,3 +63,10 @@ pub fn choose_layout(layout: Layout) {
 pub fn choose_column(column: Size) { @chosen_column = column }
 
 pub fn choose_mark(mark: DecimalMark) { @chosen_mark = mark }
+
+pub fn put_aside(amount: Amount, is_aside: Bool) {
+  @chosen_aside.retain(other => other != amount)
+  if is_aside { @chosen_aside.push(amount) }
+}
+
+pub fn put_all_back() { @chosen_aside = [] }

@@ -21,7 +21,7 @@ header {
   aspect-ratio: 1;
   border-radius: 50%;
   background: var(--foreground);
-  color: var(--paper);
+  color: var(--background);
   font-weight: 700;
 }
 

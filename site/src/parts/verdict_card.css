@@ -11,4 +11,5 @@
 .numeral { border-radius: 6px; background: var(--digit); color: var(--night); font-size: 1.2rem; font-weight: 700 }
 
 h3 { font-size: 1.4rem; line-height: 1.35 }
-.spike p { overflow-wrap: anywhere }
+.cause { display: flex; flex-wrap: wrap; gap: 0.4rem; overflow-wrap: anywhere }
+.cause p { flex-basis: 100% }

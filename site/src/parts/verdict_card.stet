@@ -1,10 +1,11 @@
 import icons { Icon }
 import ../rules/findings { Findings }
+import ../rules/spikes { Spike }
 import ../rules/verdict { Verdict }
 import ../rules/wording
 
 // The verdict on some amounts, followed by each spike and its cause.
-pub view VerdictCard(findings: Findings, children: view()) {
+pub view VerdictCard(findings: Findings, beside_spike: view(Spike), children: view()) {
   <div class="sheet verdict {findings.verdict.name}">
     <div class="summary" role="status">
       <Sign verdict={findings.verdict}/>
@@ -15,7 +16,10 @@ pub view VerdictCard(findings: Findings, children: view()) {
       <div class="spike digit-{spike.digit}">
         <span class="numeral" aria-hidden="true">"{spike.digit}"</span>
         <strong>{wording.spike_title(spike)}</strong>
-        <p>{wording.spike_cause(spike)}</p>
+        <div class="cause">
+          <p>{wording.spike_cause(spike)}</p>
+          beside_spike(spike)
+        </div>
       </div>
     }
     children()

@@ -13,10 +13,11 @@ pub data Scene { track: Spiral, dots: List<Dot> }
 const most_dots = 1500
 
 // A scene of any amounts at all. From a long list it takes an even sample, in order of size.
-pub fn sample(amounts: [Amount]) -> Scene {
+pub fn sample(amounts: [Amount], marked: [Amount]) -> Scene {
   in_order = amounts.sorted()
   size = min(amounts.size, most_dots)
-  dots = List.filled_by(size, i => dot(in_order[(2 * i + 1) * amounts.size / (2 * size)]))
+  chosen = List.filled_by(size, i => in_order[(2 * i + 1) * amounts.size / (2 * size)])
+  dots = chosen.map(amount => dot(amount, is_marked: marked.has(amount)))
 
   // The spiral fits all but the last 1% at each end, so that a stray amount can't squash it.
   tail = size / 100

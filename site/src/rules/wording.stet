@@ -1,4 +1,5 @@
 // The words in which findings are given. Every verdict on the page is worded here.
+import ./amount { Amount }
 import ./findings { Findings }
 import ./range { Range }
 import ./spikes { Spike }
@@ -95,4 +96,8 @@ fn factor(middle: Range) -> Text {
   if middle.laps() > 9.0 { return "over a billion" }
   times = 10.0.pow(middle.laps())
   if middle.is_wide() { rounded(max(times, 100.0)) } else { min(times, 99.9).to_fixed(1) }
+}
+
+pub fn set_aside_sentence(values: [Amount]) -> Text {
+  "This leaves out every {values.map(value => value.written()).join(" and ")}."
 }

@@ -1,5 +1,5 @@
 import ./findings { examine }
-import ./samples { amount, copies, even, with_counts }
+import ./samples { copies, even, with_counts }
 
 fn explained(found: Findings) -> List<Text> {
   found.spikes.map(spike => "{spike_title(spike)} {spike_cause(spike)}")
@@ -20,7 +20,7 @@ test "a spike is put down to its repeats only as far as they go" {
 }
 
 test "a crowd is described by its first two digits" {
-  trimmed = List.filled_by(120, i => amount("49{i % 10}.{(i / 2).zero_pad(2)}"))
+  trimmed = List.filled_by(120, i => samples.amount("49{i % 10}.{(i / 2).zero_pad(2)}"))
   expect explained(examine(even(1000) + trimmed))[0]
     .contains("There's a crowd of 128 that begin with 49, against about 10 expected.")
 }
@@ -39,7 +39,8 @@ test "no verdict accuses anyone" {
 }
 
 test "a range that just falls short isn't rounded up to the limit" {
-  [_, range] = checks(examine([amount("10"), amount("999.99")])) else panic("there are two checks")
+  [_, range] = checks(examine([samples.amount("10"), samples.amount("999.99")]))
+    else panic("there are two checks")
   expect not range.is_met and range.detail.contains("from 10.00 to 999.99, a factor of 99.9.")
 }
 
