@@ -1,3 +1,4 @@
+import widgets/toasts
 import ./chapters/audit { Audit }
 import ./chapters/compare { Compare }
 import ./chapters/disturb { Disturb }
@@ -18,4 +19,5 @@ view Page() {
     <Disturb/>
     <Audit/>
   </main>
+  <toasts.ToastList/>
 }

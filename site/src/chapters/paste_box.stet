@@ -1,12 +1,53 @@
 // Where the reader's amounts come in, and where she can correct how they're read.
+import icons { Icon }
+import uploads
+import widgets/toasts
 import ../parts/written { Written }
 import ../rules/examples { Example }
+import ../rules/file_text
 import ../rules/grid { Layout }
 import ../rules/notation { DecimalMark }
 import ./pasted
 
+const largest_file = 5_000_000
+
+var file_problem: Text? = none
+
+// A browser's own Undo doesn't cover text that the page replaces.
+action load(text: Text) {
+  overlap if running
+
+  before = copy pasted.text
+  pasted.replace_text(text)
+  @file_problem = none
+  if before.is_blank() or Example.all.any(example => example.pasted() == before) { return }
+  notice = if text.is_empty() {
+    "Your amounts were cleared."
+  } else {
+    "Your amounts were replaced."
+  }
+
+  if await toasts.show_with_button(notice, "Undo") { pasted.replace_text(before) }
+}
+
+action open_file(files: List<File>) {
+  restart if running
+
+  file = files.first() else return
+  if Files.size(file) > largest_file {
+    @file_problem = "That file is over 5 MB. Copy just its column of amounts, and paste that."
+    return
+  }
+
+  if await Files.read_bytes(file) is some(bytes) and file_text.decode(bytes) is some(text) {
+    load(text)
+  } else {
+    @file_problem = "That file isn't plain text. Save it as CSV, or copy its cells and paste them."
+  }
+}
+
 pub view PasteBox() {
-  <div class="sheet">
+  <uploads.DropZone class="sheet" on.files={open_file(value)}>
     <label>
       "Your amounts"
       <textarea
@@ -14,29 +55,39 @@ pub view PasteBox() {
         wrap="off"
         placeholder="1,204.50\n$86.00\n(312.75)\n…"
         value={pasted.text}
-        on.input={pasted.edit_text(value)}
-        on.paste={pasted.forget_choices()}
+        on.input={
+          pasted.edit_text(value)
+          @file_problem = none
+        }
+        on.paste={
+          // Excel copies a picture of the cells too, which the drop zone would take for a file.
+          event.stop_propagation()
+          pasted.forget_choices()
+        }
       ></textarea>
     </label>
     <div class="row">
-      <button
-        class="small ghost"
-        disabled={pasted.text.is_empty()}
-        on.click={pasted.replace_text("")}
+      <uploads.FileButton
+        class="small"
+        accept=".csv,.tsv,.txt"
+        multiple={false}
+        on.files={open_file(value)}
       >
+        <Icon name={icons.file_up}/> "Open a CSV file"
+      </uploads.FileButton>
+      <button class="small ghost" disabled={pasted.text.is_empty()} on.click={load("")}>
         "Clear"
       </button>
     </div>
+    if @file_problem is some(problem) { <p class="danger" role="alert">{problem}</p> }
     <div class="row examples" role="group" aria-label="Made-up examples">
       <span class="muted">"Or try a made-up list:"</span>
       for example in Example.all {
-        <button class="small" on.click={pasted.replace_text(example.pasted())}>
-          {example.label}
-        </button>
+        <button class="small" on.click={load(example.pasted())}>{example.label}</button>
       }
     </div>
     if not pasted.entries.is_empty() { <ReadingChoices/> }
-  </div>
+  </uploads.DropZone>
 }
 
 view ReadingChoices() {

@@ -1,0 +1,52 @@
+import test_tabs { css, open_tab }
+import ../pages { paste, tally }
+
+with test_tabs
+
+test "a CSV file is read as if it had been pasted" {
+  tab = open_tab("/")
+  tab.add_file(
+    "q4.csv",
+    "text/csv",
+    "No,Who,Amount\r\n1,\"Hill, A\",\"1,200.00\"\r\n2,Bo,0\r\n".bytes,
+  )
+  tab.drop_files("Your amounts", ["q4.csv"])
+  expect tally(tab) == "Tested 1, Zeros 1, Unreadable 1"
+  expect tab.texts(css(".preview .written")) == ["1,200.00"]
+}
+
+test "a workbook or a huge file is refused, and what was pasted stays" {
+  (bytes, message) = each(
+    (
+      List.filled(9, u8(0)),
+      "That file isn't plain text. Save it as CSV, or copy its cells and paste them.",
+    ),
+    (
+      List.filled(5_000_001, u8('1')),
+      "That file is over 5 MB. Copy just its column of amounts, and paste that.",
+    ),
+  )
+  tab = open_tab("/")
+  paste(tab, ["12"])
+  tab.add_file("book", "application/octet-stream", bytes)
+  tab.drop_files("Your amounts", ["book"])
+  expect tab.texts(css("#audit [role=alert]")) == [message] and tab.value("Your amounts") == "12"
+  tab.click("Taxi fares")
+  expect tab.count(css("#audit [role=alert]")) == 0
+}
+
+test "the reader's list can be got back after an example or Clear has replaced it" {
+  tab = open_tab("/")
+  paste(tab, ["12", "34"])
+  tab.click(each("Taxi fares", "Clear"))
+  tab.click("Sales, in euros")
+  tab.click("Undo")
+  expect tab.value("Your amounts") == "12\n34"
+}
+
+test "pasted amounts aren't saved" {
+  tab = open_tab("/")
+  paste(tab, ["12", "34"])
+  tab.reload()
+  expect tab.value("Your amounts") == ""
+}

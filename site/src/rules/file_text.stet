@@ -1,0 +1,17 @@
+// Returns a file's text, or none if it's a workbook or something else that isn't text.
+pub fn decode(bytes: [u8]) -> Text? {
+  if bytes.has(0) { return none }
+  if bytes.utf8() is some(text) { return text.trim_prefix("\u{feff}") }
+
+  // Excel's plain CSV is Windows-1252, which has its pound, yen and euro signs in these places.
+  var text = ""
+  for byte in bytes {
+    text.push_char(if byte == 0x80 { '€' } else { Char(byte) })
+  }
+
+  text
+}
+
+expect decode([0xef, 0xbb, 0xbf, '1', '2']) == "12"
+expect decode([0xa3, '5', '\n', '7', 0xa0, 0x80]) == "£5\n7\u{a0}€"
+expect decode(['P', 'K', 3, 4, 0, 0]) is none
