@@ -18,3 +18,4 @@
 
 .aside, .statistics { padding-top: 1rem; border-top: 1px solid var(--rule) }
 .statistics { color: var(--muted-foreground); font-size: 0.85rem }
+.note { align-self: start; justify-self: start }

@@ -1,5 +1,6 @@
 // The test itself, on the reader's own amounts.
 import icons { Icon }
+import widgets/toasts
 import ../parts/chapter { Chapter }
 import ../parts/cloud { Cloud }
 import ../parts/digit_chart { DigitChart }
@@ -7,6 +8,7 @@ import ../parts/verdict_card { VerdictCard }
 import ../rules/scene
 import ../rules/verdict
 import ../rules/wording
+import ../rules/working_paper
 import ./details { Details }
 import ./paste_box { PasteBox }
 import ./pasted
@@ -65,7 +67,18 @@ view Result() {
       label="Your first digits"
       shows_law={not pasted.found.verdict.is_withheld()}
     />
+    <button class="note" on.click={await copy_note()}>
+      <Icon name={icons.clipboard_copy}/> "Copy a note for the audit file"
+    </button>
   </div>
+}
+
+fn copy_note() {
+  if await Clipboard.write(working_paper.write(pasted.tally, pasted.set_aside, pasted.found)) {
+    toasts.show("The note is copied.", kind: :success)
+  } else {
+    toasts.show("This browser wouldn't copy it.", kind: :error)
+  }
 }
 
 view OwnVerdict() {
@@ -97,7 +110,7 @@ view Checks() {
       <li class.met={check.is_met}>
         <Icon name={if check.is_met { icons.check } else { icons.x }}/>
         <p>
-          <strong>"{check.title}? {if check.is_met { "Yes" } else { "No" }}."</strong>
+          <strong>{check.answer()}</strong>
           " {check.detail}"
         </p>
       </li>

@@ -85,3 +85,29 @@ test "a long list is drawn as an even sample" {
   expect tally(tab) == "Tested 4,000, Zeros 0, Unreadable 0"
   expect dots_by_slice(tab, "audit").sum() == 1500 and dots_match_bars(tab, "audit", slack: 4)
 }
+
+test "the copied note has the counts, the verdict with its caution, and each spike" {
+  tab = open_tab("/")
+  paste(tab, even_lines(1000) + List.filled(150, "49") + ["7", "7", "7", "0", "x", "y"])
+  tab.click("Leave out 7.00")
+  tab.click("Copy a note for the audit file")
+  lines = (tab.copied() else "").lines().map(line => Text(line))
+  expect lines[2..6] == [
+    "Tested: 1,150, with any credits counted by their size",
+    "Zeros: 1",
+    "Unreadable: 2",
+    "Set aside: 3. This leaves out every 7.00.",
+  ]
+  expect lines[10].starts_with("Doesn't match Benford's law. A mismatch is not proof of fraud.")
+  expect lines[12].contains("49.00 appears 150 times")
+  expect lines.has("Beginning with 4: 246 (expected 111.4)")
+}
+
+test "the copied note withholds what the page does" {
+  tab = open_tab("/")
+  paste(tab, ["12", "15", "900"])
+  tab.click("Copy a note for the audit file")
+  note = tab.copied() else ""
+  expect note.contains("No verdict: too few amounts.") and note.contains("Beginning with 1: 2\n")
+  expect not note.contains("expected") and not note.contains("Chi-square")
+}

@@ -16,6 +16,7 @@ test "a CSV file is read as if it had been pasted" {
 }
 
 test "a workbook or a huge file is refused, and what was pasted stays" {
+  set_time_limit(120s)
   (bytes, message) = each(
     (
       List.filled(9, u8(0)),

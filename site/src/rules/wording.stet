@@ -70,6 +70,8 @@ pub fn statistics(findings: Findings) -> Text? {
 // One of the conditions that amounts have to meet before they get a verdict.
 pub data Check { key title: Text, is_met: Bool, detail: Text }
 
+pub fn Check.answer(self) -> Text { "{@title}? {if @is_met { "Yes" } else { "No" }}." }
+
 pub fn checks(findings: Findings) -> List<Check> {
   total = findings.counts.total()
   [
