@@ -43,7 +43,7 @@ input[type="range"] { width: 100% }
 .pair.from-top { align-items: start }
 
 .pair > figure { display: grid; gap: 0.75rem; margin: 0 }
-.pair > figure > figcaption:last-child { color: var(--muted-foreground); font-size: 0.9rem; text-align: center }
+.pair > figure > figcaption:last-child { color: var(--muted-foreground); font-size: 0.9rem; text-align: center; text-wrap: balance }
 
 .sheet {
   display: grid;

@@ -1,9 +1,11 @@
 import widgets/toasts
 import ./chapters/audit { Audit }
+import ./chapters/closing { Closing }
 import ./chapters/compare { Compare }
 import ./chapters/disturb { Disturb }
 import ./chapters/grow { Grow }
 import ./chapters/invent { Invent }
+import ./chapters/opening { Opening }
 import ./parts/chapter { Part }
 
 view Page() {
@@ -12,12 +14,13 @@ view Page() {
     for part in Part.all { <a href="#{part.name}">{part.label}</a> }
   </nav>
   <main id="top">
-    <h1>"Why Ones Come First"</h1>
+    <Opening/>
     <Invent/>
     <Grow/>
     <Compare/>
     <Disturb/>
     <Audit/>
+    <Closing/>
   </main>
   <toasts.ToastList/>
 }

@@ -19,3 +19,7 @@
 .aside, .statistics { padding-top: 1rem; border-top: 1px solid var(--rule) }
 .statistics { color: var(--muted-foreground); font-size: 0.85rem }
 .note { align-self: start; justify-self: start }
+
+/* An amount can be of any length. */
+.aside p, .set-aside { max-width: 100%; overflow-wrap: anywhere }
+.set-aside { height: auto; white-space: normal }

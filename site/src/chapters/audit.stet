@@ -85,7 +85,7 @@ view OwnVerdict() {
   <VerdictCard findings={pasted.found}>
     view beside_spike(spike) {
       for cause in spike.causes key cause.amount.written() {
-        <button class="small" on.click={pasted.put_aside(cause.amount, true)}>
+        <button class="small set-aside" on.click={pasted.put_aside(cause.amount, true)}>
           "Set aside {cause.amount.written()}"
         </button>
       }

@@ -97,6 +97,9 @@ view Herd() {
       label="A thousand invoices on the wheel, after {@round.with_noun("round")}"
       glide_time={400ms}
     >
+      if @round == 0 and not @has_own_start {
+        <cloud.Callout at={@track.point(@amounts[0].log10())} label="All 1,000"/>
+      }
       for index, amount in invent.amounts key index { <Ring amount={amount}/> }
     </Cloud>
     <figcaption>

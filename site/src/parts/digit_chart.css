@@ -45,7 +45,7 @@ li {
 }
 
 .bar { position: absolute; inset: auto 16% 0; border-radius: 4px 4px 0 0; background: var(--digit) }
-.yours, .yours-key::before { background: color-mix(in srgb, var(--foreground) 28%, var(--background)) }
+.yours, .yours-key::before { background: color-mix(in srgb, var(--foreground) 36%, var(--background)) }
 .yours { position: absolute; inset: auto 12% 0 68%; border-radius: 3px 3px 0 0 }
 .yours-key::before { width: 0.5rem; height: 0.8rem; border-radius: 2px }
 .yours + .bar { inset-inline: 12% 35% }

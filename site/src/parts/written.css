@@ -1,8 +1,8 @@
 .written { font-variant-numeric: tabular-nums; white-space: nowrap }
 
 mark {
-  margin-inline: 0.05em;
-  padding: 0.05em 0.18em;
+  margin-inline: 0.02em;
+  padding: 0.02em 0.12em;
   border-radius: 0.22em;
   background: var(--digit);
   color: var(--night);

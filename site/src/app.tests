@@ -1,0 +1,61 @@
+import test_tabs { BrowserTab, css, open_tab }
+import ./pages { paste }
+import ./rules/examples { Example }
+
+with test_tabs
+
+fn mentions_fraud(tab: BrowserTab) -> Bool {
+  tab.screen().replace("A mismatch is not proof of fraud.", "").lower_ascii().contains("fraud")
+}
+
+test "the bar at the top links to every chapter" {
+  tab = open_tab("/")
+  expect tab.texts(css("h1")) == ["Why Ones Come First"]
+  for label in ["Invent", "Grow", "Compare", "Disturb", "Test yours"] {
+    expect tab.count(css(tab.attribute(label, "href") else "")) == 1
+  }
+}
+
+test "the page speaks of fraud only to say that a mismatch isn't proof of it" {
+  tab = open_tab("/")
+  for control in ["Fill in the rest for me", "Monthly fee", "Approval limit", "Yen"] {
+    tab.click(control)
+    expect not mentions_fraud(tab)
+  }
+
+  for example in Example.all {
+    tab.click(example.label)
+    expect not mentions_fraud(tab)
+  }
+
+  // The search does find the word when it's there.
+  paste(tab, ["fraud"])
+  expect mentions_fraud(tab)
+}
+
+test "it fits a phone, even with absurd amounts" {
+  set_time_limit(120s)
+  tab = open_tab("/")
+  tab.set_reduced_motion(true)
+  tab.resize(340, 700)
+  for control in ["Fill in the rest for me", "Monthly fee", "A year of supplier invoices"] {
+    tab.click(control)
+  }
+
+  tab.type("Years", "72")
+  expect not tab.overflows_horizontally(css("html"))
+  paste(
+    tab,
+    List.filled(200, "7".repeat(400))
+      + List.filled(200, "0." + "0".repeat(90) + "3")
+      + ["x".repeat(99)],
+  )
+  expect not tab.overflows_horizontally(css("html"))
+}
+
+test "nothing that a reader does makes it panic" {
+  set_time_limit(120s)
+  tab = open_tab("/")
+  tab.set_frame_rate(2)
+  tab.run_random_steps(80)
+}
