@@ -39,12 +39,21 @@ pub fn likely_layout(text: Str) -> Layout {
   if most_have(lines, ';') { return :semicolons }
   if not most_have(lines, ',') { return :list }
 
-  // "1001,45" could be one amount or two cells, and only a heading such as "id,total" can tell.
-  has_heading = lines[0].has(',')
-    and not lines[0].contains(", ")
-    and not lines[0].bytes.any(it => it.is_digit())
-  if has_heading or lines.count(is_number) * 2 < lines.size { :commas } else { :list }
+  // A comma between two digits may be part of an amount, and splitting "XOF 1,200" there would give
+  // it the wrong first digit. So only a heading such as "id,total" makes those into columns.
+  first = lines[0]
+  has_heading =
+    first.has(',') and not first.contains(", ") and not first.bytes.any(it => it.is_digit())
+  if has_heading or lines.count(has_loose_comma) * 2 > lines.size { :commas } else { :list }
 }
+
+fn has_loose_comma(line: Str) -> Bool {
+  line.size.any_below(
+    at => line[at] == ',' and not (is_digit_at(line, at - 1) and is_digit_at(line, at + 1))
+  )
+}
+
+fn is_digit_at(line: Str, at: Int) -> Bool { line.get(at)?.is_digit() else false }
 
 fn most_have(lines: [Str], byte: u8) -> Bool {
   lines.count(line => line.has(byte)) * 2 > lines.size
@@ -54,6 +63,7 @@ fn most_have(lines: [Str], byte: u8) -> Bool {
 pub fn split(text: Str, layout: Layout) -> Grid {
   var rows = match layout.separator {
     none => plain_rows(text, '\n')
+    some(separator) if not text.has('"') => plain_rows(text, separator)
     some(separator) => quoted_rows(text, separator) catch _ { plain_rows(text, separator) }
   }
 

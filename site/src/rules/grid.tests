@@ -23,6 +23,11 @@ test "commas inside amounts aren't taken for columns" {
   expect summary("1,200, 45.50; 7") == "1,200.00 45.50 7.00"
 }
 
+test "an amount with an unknown currency is unreadable, and isn't split at its comma" {
+  expect summary("XOF 1,200.50\nXOF 3,400.00") == "?@1 ?@2"
+  expect summary("Ann,200.50\nBo,400.00") == "200.50 400.00"
+}
+
 test "the amounts are found among a spreadsheet's columns" {
   expect summary("1001\t12.50\t3\n1002\t\t4\n1003\t9.00\t5") == "12.50 9.00 ?@2"
   expect summary("Nr;Betrag;MwSt\n1;1.200,00;19,0\n2;8,40;7,0") == "1,200.00 8.40 ?@1"
