@@ -111,3 +111,22 @@ test "the copied note withholds what the page does" {
   expect note.contains("No verdict: too few amounts.") and note.contains("Beginning with 1: 2\n")
   expect not note.contains("expected") and not note.contains("Chi-square")
 }
+
+test "a mismatch that has no spike says so" {
+  tab = open_tab("/")
+  paste(tab, even_lines(600).filter(line => not line.starts_with("4")))
+  expect headline(tab, "audit") == "Doesn't match Benford's law"
+  expect tab.is_visible("No one digit comes first far too often, so there's no spike to trace.")
+}
+
+test "the bars and the law's marks are drawn to one scale" {
+  tab = open_tab("/")
+  paste(tab, even_lines(1000) + List.filled(1000, "200"))
+
+  // The 2s have 1,176 of 2,000, and fill the chart. The 1s have 300, and the law expects 602.
+  for (part, style) in [
+    (".digit-2 .bar", "100%"), (".digit-1 .bar", "25.5%"), (".digit-1 .law", "51.2%"),
+  ] {
+    expect (tab.attribute(css("#audit {part}"), "style") else "").contains(": {style}")
+  }
+}

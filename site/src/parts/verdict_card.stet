@@ -22,6 +22,9 @@ pub view VerdictCard(findings: Findings, beside_spike: view(Spike), children: vi
         </div>
       </div>
     }
+    if findings.verdict is :differs and findings.spikes.is_empty() {
+      <p class="muted">"No one digit comes first far too often, so there's no spike to trace."</p>
+    }
     children()
   </div>
 }

@@ -18,6 +18,7 @@ pub type Findings {
 
 pub fn examine(amounts: [Amount]) -> Findings {
   claim result.verdict == verdict.judge(amounts)
+  claim result.counts == benford.count(amounts) and result.repeats == repeats.find(amounts)
 
   counts = benford.count(amounts)
   repeated = repeats.find(amounts)
