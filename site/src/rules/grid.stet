@@ -16,7 +16,6 @@ const sample_size = 200
 
 data Row { line: Int, cells: List<Text> }
 
-// `width` is the number of cells that most rows have. A tie goes to the earlier row.
 pub type Grid { rows: List<Row>, pub readonly width: Size }
 
 fn is_number(text: Str) -> Bool {
@@ -68,8 +67,19 @@ pub fn split(text: Str, layout: Layout) -> Grid {
   }
 
   rows.retain(row => not row.cells.all(cell => is_empty_cell(cell)))
+  Grid { width: usual_width(rows, layout), rows }
+}
+
+// It's the number of cells that most rows have, and a tie goes to the earlier row. But unquoted
+// amounts such as 1,200 can give most rows a cell too many, so with commas the headings decide.
+fn usual_width(rows: [Row], layout: Layout) -> Size {
+  first = rows.first() else return 1
+  if layout == :commas and first.cells.size > 1 and not first.cells.any(cell => is_number(cell)) {
+    return first.cells.size
+  }
+
   widths = rows.first_items(sample_size).map(row => row.cells.size)
-  Grid { rows, width: widths.min_by(width => -widths.count(it => it == width)) else 1 }
+  widths.min_by(width => -widths.count(it => it == width)) else 1
 }
 
 fn quoted_rows(text: Str, separator: csv.Separator) -> List<Row> {

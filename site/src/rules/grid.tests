@@ -41,6 +41,7 @@ test "quoted cells may hold commas and line breaks" {
 
 test "a row that's split in the wrong place is unreadable, and isn't misread" {
   expect summary("Who,Amount\nAnn,5\nUnit 4,7,900\nBo,6,") == "5.00 6.00 ?@1 ?@3"
+  expect summary("Who,Amount\nAnn,1,200.50\nBo,3,400.00\nCy,8") == "8.00 ?@1 ?@2 ?@3"
   expect summary("Who,Amount\n\"Ann,5\nBo,6") == "5.00 6.00 ?@1"
 }
 
