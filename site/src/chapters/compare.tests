@@ -52,3 +52,11 @@ test "another roll gives other invoices, and reduced motion shows them at once" 
   tab.click("Roll again")
   expect bars(tab, "compare") != first_roll and dots_match_bars(tab, "compare", slack: 1)
 }
+
+test "an invented amount's ring is at its own place on the spiral" {
+  tab = open_tab("/")
+  tab.type("Amount 1 of 20", "200")
+  tab.press("enter")
+  expect tab.attribute(css(".ring"), "cx") == "109.2"
+    and tab.attribute(css(".ring"), "cy") == "36.3"
+}

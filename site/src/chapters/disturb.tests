@@ -56,3 +56,23 @@ test "a limit leaves a crowd just under it, and no repeated value" {
   tab.type("Size of the limit", "$1,000 needs a signature")
   expect spikes(tab).contains("that begin with 99,")
 }
+
+test "the limit's label turns with the currency" {
+  tab = open_tab("/")
+  tab.click("Approval limit")
+  tab.click("Yen")
+
+  // 75,000 yen is seven eighths of the way round.
+  expect tab.attribute(css("#disturb .callout", text: "The limit"), "transform")
+    == "translate(-89.7 -89.8)"
+}
+
+test "each habit is judged alone, whatever else is on" {
+  tab = open_tab("/")
+  tab.type("How the fee is billed", "on top of each invoice")
+  tab.type("Size of the fee", "$99")
+  tab.click("Approval limit")
+  tab.click("Euros")
+  expect outcomes(tab)
+    == ["The pattern survives it", "Alone, it rules out the test", "Alone, it breaks the pattern"]
+}

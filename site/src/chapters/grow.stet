@@ -113,7 +113,12 @@ view Dial() {
     }
     <path class="hand" d="M0 0L{@tip.written()}"/>
     <circle class="hub" r="5"/>
-    <circle class="knob digit-{@current.first}" cx={@knob.x} cy={@knob.y} r="11"/>
+    <circle
+      class="knob digit-{@current.first}"
+      cx={@knob.x.round_to(1)}
+      cy={@knob.y.round_to(1)}
+      r="11"
+    />
   </Wheel>
 }
 

@@ -55,3 +55,14 @@ test "the hand is dragged on past the top into the next lap, and stays where it'
   tab.point_at(css(".dial"), 0.0, 200.0)
   expect tab.value("Years") == "30"
 }
+
+test "the wheel's slices, labels and knob are where the logarithms put them" {
+  tab = open_tab("/")
+  expect tab.texts(css("#grow .lap")) == ["100", "1,000", "10,000", "100,000"]
+
+  // The 1s end 108.4 degrees round, on a rim whose radius is 222.
+  expect (tab.attribute(css("#grow .digit-1 .wedge"), "d") else "").ends_with(" 210.7 70.0Z")
+  tab.type("Years", "2")
+  expect tab.attribute(css(".knob"), "cx") == "24.9"
+    and tab.attribute(css(".knob"), "cy") == "-43.5"
+}

@@ -51,3 +51,12 @@ test "pasted amounts aren't saved" {
   tab.reload()
   expect tab.value("Your amounts") == ""
 }
+
+test "a paste over the old list is read afresh" {
+  tab = open_tab("/")
+  paste(tab, ["1.200", "3.400"])
+  tab.type("Written as", "1.234,56")
+  tab.press_in("Your amounts", "ctrl+a")
+  tab.paste("Your amounts", "12.50\n7.25")
+  expect tab.texts(css(".preview .written")) == ["12.50", "7.25"]
+}
