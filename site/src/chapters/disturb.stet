@@ -8,6 +8,7 @@ import ../rules/growth
 import ../rules/habits { Billing, Currency, Dollars, Fee, Habits, fee_lines }
 import ../rules/scene { Scene }
 import ../rules/spiral { Spiral }
+import ../rules/wording
 
 const limits: List<Dollars> = [250, 500, 1000, 2500, 5000]
 
@@ -49,7 +50,11 @@ pub view Disturb() {
     </div>
     <div class="pair from-top">
       <Lessons/>
-      <VerdictCard findings={@found}/>
+      <VerdictCard findings={@found}>
+        for check in wording.checks(@found) {
+          if not check.is_met { <p class="muted">{check.detail}</p> }
+        }
+      </VerdictCard>
     </div>
   </Chapter>
 }

@@ -45,6 +45,7 @@ test "a large fee on every invoice narrows the range until the verdict is withhe
   tab.type("Size of the fee", "$99")
   expect headline(tab, "disturb") == "No verdict: the range is too narrow" and spikes(tab) == ""
   expect outcomes(tab)[1] == "Alone, it rules out the test"
+  expect tab.has_text(css("#disturb .verdict"), "It takes 100, which is two laps of the wheel.")
 }
 
 test "a limit leaves a crowd just under it, and no repeated value" {

@@ -48,7 +48,7 @@ view LapLabels(track: Spiral) {
 
   for power in first..=last {
     if (power - first) % ((last - first) / 10 + 1) != 0 { continue }
-    <text class="lap" x="4" y={track.point(F64(power), drift: 0.36).y}>{power_of_ten(power)}</text>
+    <text class="lap" x="4" y={track.point(F64(power)).y - 9.0}>{power_of_ten(power)}</text>
   }
 }
 

@@ -17,7 +17,7 @@ pub table headline(verdict: Verdict) -> Str {
 
 table meaning(verdict: Verdict) -> Str {
   :too_few       => "In a short list, luck alone makes some digits look far too common."
-  :too_narrow    => "Amounts of much the same size have no reason to spread evenly round the wheel."
+  :too_narrow    => "Amounts that cover under two laps of the wheel may not have spread evenly round it."
   :follows       => "That's what grown amounts look like. It doesn't vouch for any one invoice."
   :within_chance => "The bars are uneven, but a list of this length often is. A longer one would say more."
   :differs       => "Fixed prices, fees and approval limits all do this. It tells you what to ask about."
