@@ -1,10 +1,9 @@
 // Pasted text as rows and columns, whether it's a plain list, part of a spreadsheet or a CSV file.
-import csv
-import unicode
 import ./ledger { Entry }
-import ./notation { DecimalMark }
+import ./notation { is_number }
+import ./rows { Row }
 
-pub table Layout | label: Str               | separator: csv.Separator? {
+pub table Layout | label: Str               | separator: Ascii? {
   list           | "One amount to a line"   | none
   tabs           | "Columns, by tabs"       | '\t'
   semicolons     | "Columns, by semicolons" | ';'
@@ -14,15 +13,7 @@ pub table Layout | label: Str               | separator: csv.Separator? {
 // The guesses below look at no more than this many rows.
 const sample_size = 200
 
-data Row { line: Int, cells: List<Text> }
-
 pub type Grid { rows: List<Row>, pub readonly width: Size }
-
-fn is_number(text: Str) -> Bool {
-  DecimalMark.all.any(mark => notation.count_whole_digits(text, mark) is not none)
-}
-
-fn is_empty_cell(text: Str) -> Bool { unicode.trim(text).is_empty() }
 
 // Gives the text plain line endings. Amounts that were typed along one line each get their own.
 pub fn tidy(text: Str) -> Text {
@@ -58,63 +49,38 @@ fn most_have(lines: [Str], byte: u8) -> Bool {
   lines.count(line => line.has(byte)) * 2 > lines.size
 }
 
-// Blank lines are passed over, but they keep their line numbers.
 pub fn split(text: Str, layout: Layout) -> Grid {
-  var rows = match layout.separator {
-    none => plain_rows(text, '\n')
-    some(separator) if not text.has('"') => plain_rows(text, separator)
-    some(separator) => quoted_rows(text, separator) catch _ { plain_rows(text, separator) }
-  }
-
-  rows.retain(row => not row.cells.all(cell => is_empty_cell(cell)))
-  Grid { width: usual_width(rows, layout), rows }
+  found = rows.split(text.lines(), layout.separator)
+  Grid { width: usual_width(found, layout), rows: found }
 }
 
 // It's the number of cells that most rows have, and a tie goes to the earlier row. But unquoted
 // amounts such as 1,200 can give most rows a cell too many, so with commas the headings decide.
-fn usual_width(rows: [Row], layout: Layout) -> Size {
-  first = rows.first() else return 1
+fn usual_width(found: [Row], layout: Layout) -> Size {
+  first = found.first() else return 1
   if layout == :commas and first.cells.size > 1 and not first.cells.any(cell => is_number(cell)) {
     return first.cells.size
   }
 
-  widths = rows.first_items(sample_size).map(row => row.cells.size)
+  widths = found.first_items(sample_size).map(row => row.cells.size)
   widths.min_by(width => -widths.count(it => it == width)) else 1
-}
-
-fn quoted_rows(text: Str, separator: csv.Separator) -> List<Row> {
-  repaired =
-    csv.repair(text, separator, csv.Leniency { quotes: :allow_bare, trim_around_quotes: true })
-  var reader = csv.reader(repaired, separator), rows = List<Row>()
-  while reader.next() { rows.push(Row { line: reader.line, cells: reader.row }) }
-  rows
-}
-
-// This takes a quote as an ordinary character, so a broken one spoils only its own row.
-fn plain_rows(text: Str, separator: Ascii) -> List<Row> {
-  var rows = List<Row>()
-  for index, line in text.lines() {
-    rows.push(Row { line: index + 1, cells: line.split(separator).list().map(cell => Text(cell)) })
-  }
-
-  rows
 }
 
 // There's an entry for every row, so that a heading or an empty cell is counted as unreadable.
 pub fn Grid.entries(self, column: Size) -> List<Entry> {
   claim result.size == @rows.size
 
-  @rows.map(row => Entry { line: row.line, text: row.cell(column, @width) })
+  @rows.map(row => Entry { line: row.line, text: cell_in(row, column, @width) })
 }
 
 // A row with cells to spare was split inside a name or an amount, so its columns can't be trusted.
 // It's given whole, in a form that doesn't read as an amount.
-fn Row.cell(self, column: Size, width: Size) -> Text {
-  if @cells.size > width and not @cells[width..].all(cell => is_empty_cell(cell)) {
-    return @cells.join(" | ")
+fn cell_in(row: Row, column: Size, width: Size) -> Text {
+  if row.cells.size > width and not row.cells[width..].all(cell => cell.is_blank()) {
+    return row.cells.join(" | ")
   }
 
-  unquoted(@cells.get(column)?.trim() else "")
+  unquoted(row.cells.get(column)?.trim() else "")
 }
 
 // A CSV file with one column has no separators, but it still quotes an amount such as "1,200".
@@ -147,7 +113,7 @@ pub fn Grid.likely_column(self) -> Size {
 
 fn Grid.score(self, column: Size) -> (Int, Int) {
   numbers = @rows.first_items(sample_size)
-    .map(row => row.cell(column, @width))
+    .map(row => cell_in(row, column, @width))
     .filter(cell => is_number(cell))
   (numbers.count(cell => not cell.bytes.all(byte => byte.is_digit())), numbers.size)
 }

@@ -45,6 +45,49 @@ test "a row that's split in the wrong place is unreadable, and isn't misread" {
   expect summary("Who,Amount\n\"Ann,5\nBo,6") == "5.00 6.00 ?@1"
 }
 
+test "ditto marks don't swallow the rows between them" {
+  separator = each("\t", ";", ",")
+  pasted = """
+    Item|Amount
+    Acme|10.00
+    "|20.00
+    Bolt|30.00
+    "|40.00
+    Cole|50.00
+    """
+  expect summary(pasted.replace("|", separator)) == "10.00 20.00 30.00 40.00 50.00 ?@1"
+}
+
+test "ditto marks may be in any column, side by side, or on rows with no amount" {
+  expect summary("Amount\tItem\n10\tAcme\n20\t\"\n30\tBolt\n40\t\"")
+    == "10.00 20.00 30.00 40.00 ?@1"
+  expect summary("Day\tItem\tAmount\tVAT\nMon\tAcme\t10\t2\n\"\t\"\t30\t6") == "10.00 30.00 ?@1"
+  expect summary("Day,Item,Amount,VAT\nMon,Acme,10,2\n\",\",30,6") == "10.00 30.00 ?@1"
+  expect summary("Day,Amount,Item\nMon,10,Acme\n\",30,\"") == "10.00 30.00 ?@1"
+  expect summary("Item\tAmount\nAcme\t10\n\"\tn/a\n\"\t40") == "10.00 40.00 ?@1 ?@3"
+  expect summary("Item\tAmount\nAcme\t10\nBolt\t\"\nCole\t\"") == "10.00 ?@1 ?@3 ?@4"
+}
+
+test "a quote that's left open isn't closed by an inch mark on a later row" {
+  expect summary("Item,Amount\n\"Acme,10\nBolt,20\nPipe 5\",30") == "10.00 20.00 30.00 ?@1"
+  expect summary("Amount;Item\n10;\"Acme\n20;Pipe 5\"") == "10.00 20.00 ?@1"
+}
+
+test "a stray quote doesn't shift the columns of other rows" {
+  expect summary("Who,Boxes,Amount,Note\n\"Hill, A\",5,700,\n\"Bo,1,80,") == "700.00 80.00 ?@1"
+}
+
+test "an address may have commas, numbers and line breaks" {
+  expect summary("Who,Amount\n\"12, High St\nLeeds\",50\n\"Acme\n75001\nParis\",60")
+    == "50.00 60.00 ?@1"
+  expect summary("No,Who,Amount\n1,\"\nAcme\n\",50\n2,\"Flat, 2\nLeeds\",60\n3,\", \",70")
+    == "50.00 60.00 70.00 ?@1"
+}
+
+test "a spreadsheet's blank rows aren't entries" {
+  expect summary("Who,Amount\n,\nAnn,5\n\"\",\"\"\n \u{a0},\nBo,") == "5.00 ?@1 ?@6"
+}
+
 test "columns are named by their headings, if they have them" {
   expect split("Report\nWho\t\tNet\nAnn\tx\t5", :tabs).names() == ["Who", "Column 2", "Net"]
   expect split("Ann\t5\nBo\t6", :tabs).names() == ["Column 1", "Column 2"]

@@ -26,6 +26,11 @@ pub fn count_whole_digits(text: Str, mark: DecimalMark) -> Size? {
   if is_decoration(before_mark, after) and is_digits(number) { 0 } else { none }
 }
 
+// Whether the text is an amount or a zero, under either decimal mark.
+pub fn is_number(text: Str) -> Bool {
+  DecimalMark.all.any(mark => count_whole_digits(text, mark) is not none)
+}
+
 fn count_in_number(number: Str, mark: DecimalMark) -> Size? {
   (whole, fraction) = number.cut_text(mark.symbol)
   if fraction is some(decimals) and not is_digits(decimals) { return none }
