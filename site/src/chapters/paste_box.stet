@@ -7,6 +7,7 @@ import ../rules/examples { Example }
 import ../rules/file_text
 import ../rules/grid { Layout }
 import ../rules/notation { DecimalMark }
+import ../rules/wording
 import ./pasted
 
 const largest_file = 5_000_000
@@ -122,5 +123,8 @@ view ReadingChoices() {
         <Written amount={amount}/>
       }
     </p>
+  }
+  if wording.long_rows_sentence(pasted.long_rows) is some(sentence) {
+    <p class="muted long-rows">{sentence}</p>
   }
 }

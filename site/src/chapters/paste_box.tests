@@ -60,3 +60,21 @@ test "a paste over the old list is read afresh" {
   tab.paste("Your amounts", "12.50\n7.25")
   expect tab.texts(css(".preview .written")) == ["12.50", "7.25"]
 }
+
+test "rows with ditto marks are all counted" {
+  tab = open_tab("/")
+  paste(tab, [
+    "Item\tAmount", "Acme\t10.00", "\"\t20.00", "Bolt\t30.00", "\"\t40.00", "Cole\t50.00",
+  ])
+  expect tally(tab) == "Tested 5, Zeros 0, Unreadable 1" and tab.count(css(".long-rows")) == 0
+}
+
+test "the page says when quotes make one entry of several lines" {
+  tab = open_tab("/")
+  lines: List<Text> = ["Who,Amount", "Ann,5", "\"Acme", "High St", "Leeds\",60"]
+  said = "Lines 3 to 5 count as one entry, since quotes join them."
+  paste(tab, lines)
+  expect tally(tab) == "Tested 2, Zeros 0, Unreadable 1" and tab.texts(css(".long-rows")) == [said]
+  paste(tab, lines + lines[1..] + lines[1..])
+  expect tab.texts(css(".long-rows")) == ["{said} The same goes for 2 later rows."]
+}

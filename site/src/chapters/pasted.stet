@@ -19,6 +19,7 @@ live tidy_text = grid.tidy(@text)
 pub live layout = @chosen_layout else grid.likely_layout(@tidy_text)
 live cells = grid.split(@tidy_text, @layout)
 pub live column_names = @cells.names()
+pub live long_rows = @cells.long_rows()
 
 pub live column: Size = if @chosen_column is some(chosen) and chosen < @cells.width {
   chosen

@@ -50,6 +50,17 @@ fn most_have(lines: [Str], byte: u8) -> Bool {
 }
 
 pub fn split(text: Str, layout: Layout) -> Grid {
+  // No number vanishes unannounced. A line with a digit in it begins a row, or else it's part of a
+  // long row, which the page points out.
+  claim every index, line in text.lines() {
+    if line.bytes.any(byte => byte is '0'..='9') {
+      result.rows.any(row => row.line == index + 1)
+        or result.long_rows().any(span => span.line < index + 1 <= span.last_line)
+    }
+  }
+
+  claim result.rows == rows.split(text.lines(), layout.separator)
+
   found = rows.split(text.lines(), layout.separator)
   Grid { width: usual_width(found, layout), rows: found }
 }
@@ -69,8 +80,24 @@ fn usual_width(found: [Row], layout: Layout) -> Size {
 // There's an entry for every row, so that a heading or an empty cell is counted as unreadable.
 pub fn Grid.entries(self, column: Size) -> List<Entry> {
   claim result.size == @rows.size
+  claim every index, row in @rows { result[index].line == row.line }
 
   @rows.map(row => Entry { line: row.line, text: cell_in(row, column, @width) })
+}
+
+pub data Span { line: Int, last_line: Int }
+
+// The rows that take up several lines. The page points them out, in case a quote was misjudged.
+pub fn Grid.long_rows(self) -> List<Span> {
+  claim every row in @rows {
+    if row.last_line > row.line {
+      result.has(Span { line: row.line, last_line: row.last_line })
+    }
+  }
+
+  @rows
+    .filter(row => row.last_line > row.line)
+    .map(row => Span { line: row.line, last_line: row.last_line })
 }
 
 // A row with cells to spare was split inside a name or an amount, so its columns can't be trusted.

@@ -7,6 +7,24 @@ pub data Row { line: Int, last_line: Int, cells: List<Text> }
 
 // Blank lines are passed over, but they keep their line numbers.
 pub fn split(lines: [Str], separator: Ascii?) -> List<Row> {
+  // The rows are in order, and no line is in two of them.
+  claim every row in result { 1 <= row.line <= row.last_line <= lines.size }
+  claim every later in 0..result.size {
+    every earlier in 0..later { result[earlier].last_line < result[later].line }
+  }
+
+  // No line is left out unless it's blank, and no row begins on a blank one.
+  claim every index, line in lines {
+    is_blank(line, separator) or any row in result { row.line <= index + 1 <= row.last_line }
+  }
+
+  claim every row in result { not is_blank(lines[row.line - 1], separator) }
+
+  // Only a quote, in a paste that has columns, can make a row of several lines.
+  claim every row in result {
+    if separator is none or not lines[row.line - 1].has('"') { row.last_line == row.line }
+  }
+
   var rows = List<Row>(), at = 0
   while at < lines.size {
     if is_blank(lines[at], separator) {
@@ -23,6 +41,7 @@ pub fn split(lines: [Str], separator: Ascii?) -> List<Row> {
 
 // A spreadsheet's blank row still has its separators, and some programs quote its empty cells.
 fn is_blank(line: Str, separator: Ascii?) -> Bool {
+  if line.bytes.any(byte => byte.is_digit()) { return false }
   between = separator else return line.is_blank()
   for cell in line.split(between) {
     if not cell.is_blank() and cell != `""` { return false }
@@ -32,9 +51,15 @@ fn is_blank(line: Str, separator: Ascii?) -> Bool {
 }
 
 fn row_at(lines: [Str], at: Size, separator: Ascii?) -> Row {
+  require at < lines.size
+  claim at + 1 == result.line <= result.last_line <= lines.size
+  claim if separator is none or not lines[at].has('"') { result.last_line == result.line }
+
   between = separator else return Row { line: at + 1, last_line: at + 1, cells: [lines[at]] }
   var cells = List<Text>(), last_line = at + 1, rest: Str? = lines[at]
   while rest is some(text) {
+    invariant lines[at].has('"') or (last_line == at + 1 and not (rest else "").has('"'))
+
     if quoted_cell(text, lines[last_line..], between, cells.size) is some(quoted) {
       cells.push(quoted.text)
       last_line += quoted.line_breaks
@@ -55,6 +80,8 @@ data Quoted { text: Text, line_breaks: Size, rest: Str? }
 // Returns none unless `start` begins with a quoted cell. Any other quote is an ordinary character,
 // so it spoils no more than its own cell.
 fn quoted_cell(start: Str, later_lines: [Str], separator: Ascii, cells_before: Size) -> Quoted? {
+  claim if result is some(quoted) { start.has('"') and quoted.line_breaks <= later_lines.size }
+
   if not start.cut(separator).0.trim().starts_with(`"`) { return none }
   var inside = try start.cut('"').1, text = "", line_breaks = 0
   loop {

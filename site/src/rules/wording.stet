@@ -1,6 +1,7 @@
 // The words in which findings are given. Every verdict on the page is worded here.
 import ./amount { Amount }
 import ./findings { Findings }
+import ./grid { Span }
 import ./range { Range }
 import ./spikes { Spike }
 import ./verdict { Verdict }
@@ -102,4 +103,13 @@ fn factor(middle: Range) -> Text {
 
 pub fn set_aside_sentence(values: [Amount]) -> Text {
   "This leaves out every {values.map(value => value.written()).join(" and ")}."
+}
+
+pub fn long_rows_sentence(spans: [Span]) -> Text? {
+  claim (result is none) == spans.is_empty()
+
+  first = try spans.first()
+  said = "Lines {first.line} to {first.last_line} count as one entry, since quotes join them."
+  if spans.size == 1 { return said }
+  "{said} The same goes for {(spans.size - 1).with_noun("later row")}."
 }
