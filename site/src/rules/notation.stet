@@ -3,9 +3,9 @@
 // date or an invoice number isn't mistaken for one.
 import unicode
 
-pub table DecimalMark | symbol: Str | other: Str | example: Str {
-  point               | "."         | ","        | "1,234.56"
-  comma               | ","         | "."        | "1.234,56"
+pub table DecimalMark | symbol: Ascii | other: Str | example: Str {
+  point               | '.'         | ","        | "1,234.56"
+  comma               | ','         | "."        | "1.234,56"
 }
 
 const currency_words = """
@@ -19,11 +19,16 @@ pub fn count_whole_digits(text: Str, mark: DecimalMark) -> Size? {
   start = try text.bytes.find_where(byte => byte.is_digit())
   end = (try text.bytes.find_last_where(byte => byte.is_digit())) + 1
   (before, number, after) = (text[..start], text[start..end], text[end..])
-  if is_decoration(before, after) { return count_in_number(number, mark) }
+  follows_mark = start > 0 and text[start - 1] == mark.symbol
+
+  // The point in "Rs.50" is the currency's, but the one in "Rs -.50" isn't.
+  may_end_word = start > 1 and text[start - 2] is 'a'..='z' | 'A'..='Z'
+  if (may_end_word or not follows_mark) and is_decoration(before, after) {
+    return count_in_number(number, mark)
+  }
 
   // What's left is an amount such as "$.50", which begins with its mark.
-  before_mark = try before.strip_suffix(mark.symbol)
-  if is_decoration(before_mark, after) and is_digits(number) { 0 } else { none }
+  if follows_mark and is_decoration(text[..start - 1], after) and is_digits(number) { 0 } else { none }
 }
 
 // Whether the text is an amount or a zero, under either decimal mark.
@@ -32,7 +37,7 @@ pub fn is_number(text: Str) -> Bool {
 }
 
 fn count_in_number(number: Str, mark: DecimalMark) -> Size? {
-  (whole, fraction) = number.cut_text(mark.symbol)
+  (whole, fraction) = number.cut(mark.symbol)
   if fraction is some(decimals) and not is_digits(decimals) { return none }
   if not is_digits(whole) and not is_grouped(whole, mark) { return none }
   whole.bytes.count(byte => byte.is_digit())

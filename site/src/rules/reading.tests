@@ -44,7 +44,12 @@ test "leading zeros are passed over" {
   expect read_back("0.07") == "0.07"
   expect read_back("$.5") == "0.50"
   expect read_back("-0.00305") == "0.00305"
-  expect read_back("Rs.50") == "50.00"
+}
+
+test "a point is the currency's only straight after its letters" {
+  expect read_back(each("Rs.50", "kr. 50", "50 Fr.")) == "50.00"
+  expect read_back(each("Rs .50", "Fr -.50", "kr (.50)", "Rs. .50", "USD.50")) == "0.50"
+  expect read_back("Rs .500.00") == "unreadable"
 }
 
 test "amounts that a float would round are read exactly" {
