@@ -2,6 +2,7 @@
 // only decides whether a text is an amount, and where its decimal mark is. It's strict, so that a
 // date or an invoice number isn't mistaken for one.
 import unicode
+import ./numerals
 
 pub table DecimalMark | symbol: Ascii | other: Str | example: Str {
   point               | '.'         | ","        | "1,234.56"
@@ -16,6 +17,12 @@ const currency_words = """
 
 // Returns how many digits come before the decimal mark, or none if the text isn't an amount.
 pub fn count_whole_digits(text: Str, mark: DecimalMark) -> Size? {
+  claim if result is some(count)
+      and text.bytes.find_where(byte => byte is '0'..='9') is some(first)
+      and not numerals.follows_abbreviation(text, first, mark) {
+    count == numerals.whole_digits(text, first, mark)
+  }
+
   start = try text.bytes.find_where(byte => byte.is_digit())
   end = (try text.bytes.find_last_where(byte => byte.is_digit())) + 1
   (before, number, after) = (text[..start], text[start..end], text[end..])
@@ -37,6 +44,8 @@ pub fn is_number(text: Str) -> Bool {
 }
 
 fn count_in_number(number: Str, mark: DecimalMark) -> Size? {
+  claim if result is some(count) { count == numerals.whole_digits(number, 0, mark) }
+
   (whole, fraction) = number.cut(mark.symbol)
   if fraction is some(decimals) and not is_digits(decimals) { return none }
   if not is_digits(whole) and not is_grouped(whole, mark) { return none }

@@ -1,6 +1,7 @@
 // Reads one entry of a ledger. The sign is ignored, so a credit counts by its size.
 import ./amount { Amount }
 import ./notation { DecimalMark }
+import ./numerals { digits_of }
 
 pub type Reading = amount(Amount) | zero | unreadable
 
@@ -10,6 +11,23 @@ pub fn read(text: Str, mark: DecimalMark) -> Reading {
     any at in 0..text.size {
       text[at] == '0' + found.first and every earlier in 0..at { text[earlier] is not '1'..='9' }
     }
+  }
+
+  // Its later digits are the text's, in order, down to the last that isn't a zero.
+  claim if result is :amount(found)
+      and text.bytes.find_where(byte => byte is '1'..='9') is some(at) {
+    later = digits_of(text.bytes[at + 1..])
+    found.rest.is_prefix_of(later) and every i in found.rest.size..later.size { later[i] == '0' }
+  }
+
+  claim if result is :amount(found) { found.rest.last() != some('0') }
+
+  // Its size is the place value of its first digit.
+  claim if result is :amount(found)
+      and text.bytes.find_where(byte => byte is '0'..='9') is some(first)
+      and text.bytes.find_where(byte => byte is '1'..='9') is some(at)
+      and not numerals.follows_abbreviation(text, first, mark) {
+    found.power == numerals.whole_digits(text, first, mark) - digits_of(text.bytes[..at]).size - 1
   }
 
   // Nothing with a digit from 1 to 9 is ever put down as a zero, and nor is a text with no digits.

@@ -1,0 +1,21 @@
+// What written numbers mean. The claims on reading use these, and the page runs none of them.
+import ./notation { DecimalMark }
+
+pub spec fn digits_of(text: [u8]) -> [u8] { text.filter(byte => byte is '0'..='9') }
+
+spec fn symbol_of(mark: DecimalMark) -> u8 { if mark is :point { '.' } else { ',' } }
+
+// How many digits come before the decimal mark, in a number whose digits begin at `start`.
+pub spec fn whole_digits(text: [u8], start: Int, mark: DecimalMark) -> Int {
+  require 0 <= start <= text.size
+
+  if start > 0 and text[start - 1] == symbol_of(mark) { return 0 }
+  digits_of(text[start..].cut(symbol_of(mark)).0).size
+}
+
+// As in "Rs.50" and "USD.50", where it takes a list of currencies to say whose the point is.
+pub spec fn follows_abbreviation(text: [u8], start: Int, mark: DecimalMark) -> Bool {
+  2 <= start <= text.size
+    and text[start - 1] == symbol_of(mark)
+    and text[start - 2] is 'a'..='z' | 'A'..='Z'
+}
