@@ -5,8 +5,8 @@ import unicode
 import ./numerals
 
 pub table DecimalMark | symbol: Ascii | other: Str | example: Str {
-  point               | '.'         | ","        | "1,234.56"
-  comma               | ','         | "."        | "1.234,56"
+  point               | '.'           | ","        | "1,234.56"
+  comma               | ','           | "."        | "1.234,56"
 }
 
 const currency_words = """
@@ -23,6 +23,8 @@ pub fn count_whole_digits(text: Str, mark: DecimalMark) -> Size? {
     count == numerals.whole_digits(text, first, mark)
   }
 
+  claim if numerals.is_plain(text, mark) { result is not none }
+
   start = try text.bytes.find_where(byte => byte.is_digit())
   end = (try text.bytes.find_last_where(byte => byte.is_digit())) + 1
   (before, number, after) = (text[..start], text[start..end], text[end..])
@@ -35,7 +37,11 @@ pub fn count_whole_digits(text: Str, mark: DecimalMark) -> Size? {
   }
 
   // What's left is an amount such as "$.50", which begins with its mark.
-  if follows_mark and is_decoration(text[..start - 1], after) and is_digits(number) { 0 } else { none }
+  if follows_mark and is_decoration(text[..start - 1], after) and is_digits(number) {
+    0
+  } else {
+    none
+  }
 }
 
 // Whether the text is an amount or a zero, under either decimal mark.
@@ -45,6 +51,7 @@ pub fn is_number(text: Str) -> Bool {
 
 fn count_in_number(number: Str, mark: DecimalMark) -> Size? {
   claim if result is some(count) { count == numerals.whole_digits(number, 0, mark) }
+  claim if numerals.is_plain(number, mark) { result is not none }
 
   (whole, fraction) = number.cut(mark.symbol)
   if fraction is some(decimals) and not is_digits(decimals) { return none }
@@ -57,6 +64,8 @@ fn is_digits(text: Str) -> Bool {
 }
 
 fn is_grouped(whole: Str, mark: DecimalMark) -> Bool {
+  claim if numerals.is_in_threes(whole, mark) { result }
+
   separators: List<Str> = [mark.other, " ", "\u{a0}", "\u{202f}", "\u{2009}", "'", "’"]
   separators.any(separator => are_thousands(whole.split_text(separator)))
 }

@@ -3,7 +3,9 @@ import ./notation { DecimalMark }
 
 pub spec fn digits_of(text: [u8]) -> [u8] { text.filter(byte => byte is '0'..='9') }
 
-spec fn symbol_of(mark: DecimalMark) -> u8 { if mark is :point { '.' } else { ',' } }
+spec fn symbol_of(mark: DecimalMark) -> u8 {
+  if mark is :point { '.' } else { ',' }
+}
 
 // How many digits come before the decimal mark, in a number whose digits begin at `start`.
 pub spec fn whole_digits(text: [u8], start: Int, mark: DecimalMark) -> Int {
@@ -18,4 +20,26 @@ pub spec fn follows_abbreviation(text: [u8], start: Int, mark: DecimalMark) -> B
   2 <= start <= text.size
     and text[start - 1] == symbol_of(mark)
     and text[start - 2] is 'a'..='z' | 'A'..='Z'
+}
+
+pub spec fn is_run(text: [u8]) -> Bool {
+  text.size > 0 and every byte in text { byte is '0'..='9' }
+}
+
+// As in "1,234,567".
+pub spec fn is_in_threes(whole: [u8], mark: DecimalMark) -> Bool {
+  groups = whole.text_parts(if mark is :point { "," } else { "." })
+  groups.size >= 2
+    and groups[0].size <= 3
+    and not groups[0].starts_with("0")
+    and every i, group in groups { is_run(group) and (i == 0 or group.size == 3) }
+}
+
+// As in "1234", "1234.5" and "1,234.50".
+pub spec fn is_plain(number: [u8], mark: DecimalMark) -> Bool {
+  (whole, fraction) = number.cut(symbol_of(mark))
+  number.first() is some('0'..='9')
+    and number.last() is some('0'..='9')
+    and (is_run(whole) or is_in_threes(whole, mark))
+    and is_run(fraction else "0")
 }

@@ -35,10 +35,9 @@ pub fn read(text: Str, mark: DecimalMark) -> Reading {
     text.has('0') and every byte in text.bytes { byte is not '1'..='9' }
   }
 
-  // A plain run of digits is never turned away.
-  claim if text.size > 0 and every byte in text.bytes { byte is '0'..='9' } {
-    result is not :unreadable
-  }
+  // A plain run of digits is never turned away, and nor is one with decimals or thousands.
+  claim if numerals.is_run(text) { result is not :unreadable }
+  claim if numerals.is_plain(text, mark) { result is not :unreadable }
 
   whole_digits = notation.count_whole_digits(text, mark) else return :unreadable
   start = text.bytes.find_where(is_significant) else return :zero

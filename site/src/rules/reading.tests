@@ -1,3 +1,5 @@
+import sim
+
 fn read_back(text: Str, mark: DecimalMark = :point) -> Text {
   match read(text, mark) {
     :amount(found) => found.written()
@@ -103,6 +105,37 @@ fn in_cents(cents: u32) -> Text {
 
 test "any sum of cents reads back as it was written" (cents: u32) {
   expect read_back(in_cents(cents)) == if cents == 0 { "zero" } else { in_cents(cents) }
+}
+
+// What a ledger may put around a number. The number goes at the "#".
+const surrounds: List<Text> = [
+  "#", "-#", "+#", "−#", "–#", "#-", "(#)", "$#", "-£#", "($#)", "# €", "(# €)", "¥ #", "USD #",
+  "# chf", "R$ #", "Rs. #", "# kr.", "# zł", "# CR", "# dr", "# EUR CR", " #\t",
+]
+
+const thousands_separators: List<Text> = ["", " ", "\u{a0}", "\u{202f}", "\u{2009}", "'", "’"]
+
+type Decimals = Int where 0 <= it <= 6
+
+test "every notation gives the same amount" (units: u32, decimals: Decimals, mark: DecimalMark) {
+  (symbol, other) = if mark is :point { (".", ",") } else { (",", ".") }
+  scale = 10.pow(decimals)
+  whole =
+    (Int(units) / scale).with_commas().replace(",", sim.one_of(thousands_separators + [other]))
+  fraction = if decimals == 0 { "" } else { "{symbol}{(Int(units) % scale).zero_pad(decimals)}" }
+  text = sim.one_of(surrounds).replace("#", whole + fraction)
+
+  digits = "{units}"
+  expect read(text, mark)
+    == if units == 0 {
+      :zero
+    } else {
+      :amount(Amount {
+        power: digits.size - decimals - 1,
+        first: Int(digits[0]) - '0',
+        rest: digits[1..].trim_end_chars("0").bytes,
+      })
+    }
 }
 
 test "amounts compare as their numbers do" (a: u32, b: u32) {
