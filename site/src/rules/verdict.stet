@@ -1,5 +1,5 @@
 // Decides whether the test suits some amounts, and only then whether they follow the law.
-import ./amount { Amount }
+import ./amount { Amount, Digit }
 import ./benford { Counts }
 import ./range
 
@@ -40,6 +40,20 @@ pub fn judge(amounts: [Amount]) -> Verdict {
       result is not :too_narrow
     }
   }
+
+  // A mismatch takes both measures. Passing the first alone is put down to chance.
+  spec counts = benford.count(amounts)
+  claim if not result.is_withheld() {
+    (result is :follows) == (counts.average_gap() <= 0.012)
+      and (result is :differs) == (counts.average_gap() > 0.012 and counts.chi_square() > 20.09)
+  }
+
+  // However long the list, an auditor isn't sent after one whose bars are all within a point of the
+  // law.
+  claim if every digit: Digit { counts.points_over(digit).abs() <= 1.0 } { result is not :differs }
+
+  // Nor is she told that it's close when a bar is 11 points out.
+  claim if any digit: Digit { counts.points_over(digit).abs() >= 11.0 } { result is not :follows }
 
   if amounts.size < fewest_amounts { return :too_few }
   middle = range.middle_range(amounts) else panic("there are amounts")

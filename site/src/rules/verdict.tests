@@ -23,6 +23,17 @@ test "a large gap in a short list is put down to chance, but not in a long one" 
   expect judge(with_counts(counts.map(count => count * 10))) == :differs
 }
 
+// In these two tests the lists differ by one amount, and their figures were worked out separately.
+test "a list is close up to a mean absolute deviation of 0.012" {
+  expect judge(with_counts([1626, 835, 572, 541, 471, 320, 243, 273, 119])) == :follows  // 0.011984
+  expect judge(with_counts([1627, 834, 572, 541, 471, 320, 243, 273, 119])) == :differs  // 0.012028
+}
+
+test "a gap is put down to chance up to a chi-square of 20.09" {
+  expect judge(with_counts([182, 78, 63, 57, 42, 25, 16, 20, 17])) == :within_chance  // 20.0863
+  expect judge(with_counts([182, 78, 63, 57, 42, 25, 16, 19, 18])) == :differs        // 20.0913
+}
+
 test "a tiny gap in a very long list isn't a mismatch" {
   amounts = with_counts([5700, 3700, 2600, 1950, 1600, 1350, 1160, 1020, 920])
   expect benford.count(amounts).chi_square() > chi_square_limit
