@@ -12,6 +12,11 @@ pub fn find(amounts: [Amount]) -> List<Repeat> {
     }
   }
 
+  // No value is listed twice.
+  claim every later in 0..result.size {
+    every earlier in 0..later { result[earlier].amount != result[later].amount }
+  }
+
   claim every i in 1..result.size { result[i - 1].count >= result[i].count }
 
   var repeats = List<Repeat>()
