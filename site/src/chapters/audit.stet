@@ -22,7 +22,7 @@ pub view Audit() {
     <div class="pair from-top desk">
       <PasteBox/>
       if pasted.entries.is_empty() { <Waiting/> } else { <Result/> }
-      if not pasted.tested.is_empty() { <OwnWheel/> }
+      if not pasted.selected.tested.is_empty() { <OwnWheel/> }
     </div>
     if not pasted.entries.is_empty() { <Details/> }
   </Chapter>
@@ -53,10 +53,12 @@ view Waiting() {
 view Result() {
   <div class="stack">
     <dl class="tally">
-      <Figure label="Tested" count={pasted.tested.size}/>
+      <Figure label="Tested" count={pasted.selected.tested.size}/>
       <Figure label="Zeros" count={pasted.tally.zeros.size}/>
       <Figure label="Unreadable" count={pasted.tally.unreadable.size}/>
-      if pasted.set_aside_count > 0 { <Figure label="Set aside" count={pasted.set_aside_count}/> }
+      if pasted.selected.set_aside_count > 0 {
+        <Figure label="Set aside" count={pasted.selected.set_aside_count}/>
+      }
     </dl>
     <Checks/>
     <OwnVerdict/>
@@ -74,7 +76,7 @@ view Result() {
 }
 
 fn copy_note() {
-  if await Clipboard.write(working_paper.write(pasted.tally, pasted.set_aside, pasted.found)) {
+  if await Clipboard.write(working_paper.write(pasted.tally, pasted.selected, pasted.found)) {
     toasts.show("The note is copied.", kind: :success)
   } else {
     toasts.show("This browser wouldn't copy it.", kind: :error)
@@ -90,9 +92,9 @@ view OwnVerdict() {
         </button>
       }
     }
-    if not pasted.set_aside.is_empty() {
+    if not pasted.selected.set_aside.is_empty() {
       <div class="row aside">
-        <p>{wording.set_aside_sentence(pasted.set_aside)}</p>
+        <p>{wording.set_aside_sentence(pasted.selected.set_aside)}</p>
         <button class="small end" on.click={pasted.put_all_back()}>"Put back"</button>
       </div>
     }
@@ -127,14 +129,14 @@ view Checks() {
 
 view OwnWheel() {
   live causes = pasted.found.spikes.flat_map(spike => spike.causes.map(cause => cause.amount))
-  live picture = scene.sample(pasted.tested, @causes)
+  live picture = scene.sample(pasted.selected.tested, @causes)
 
   <figure>
     <Cloud scene={@picture} label="Your amounts on the wheel">
       <cloud.Causes track={@picture.track} spikes={pasted.found.spikes}/>
     </Cloud>
     <figcaption>
-      if @picture.dots.size == pasted.tested.size {
+      if @picture.dots.size == pasted.selected.tested.size {
         "Each dot is one of your amounts."
       } else {
         "An even sample of {@picture.dots.size.with_commas()} is drawn. The chart counts them all."

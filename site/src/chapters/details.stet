@@ -61,7 +61,7 @@ view RepeatCell(rank: Int, field: Str) {
     else => <input
       type="checkbox"
       aria-label="Leave out {repeat.amount.written()}"
-      checked={pasted.set_aside.has(repeat.amount)}
+      checked={pasted.selected.set_aside.has(repeat.amount)}
       on.change={pasted.put_aside(repeat.amount, checked)}
     />
   }

@@ -50,3 +50,16 @@ test "a value isn't left out of the next list, or once it no longer repeats" {
   paste(tab, ["5", "5", "5"])
   expect tally(tab) == "Tested 3, Zeros 0, Unreadable 0"
 }
+
+test "each value goes and comes back by itself, in every spelling, and the figures add up" {
+  tab = open_tab("/")
+  paste(tab, ["49", "$49.00", "(49)", "4.9", "4.90", "490", "49.01", "0", "x", "y"])
+  tab.click("Leave out 49.00")
+  expect tally(tab) == "Tested 4, Zeros 1, Unreadable 2, Set aside 3"
+  tab.click("Leave out 4.90")
+  expect tally(tab) == "Tested 2, Zeros 1, Unreadable 2, Set aside 5"
+  expect tab.is_visible("This leaves out every 49.00 and 4.90.")
+  tab.click("Leave out 49.00")
+  expect tally(tab) == "Tested 5, Zeros 1, Unreadable 2, Set aside 2"
+  expect tab.is_checked("Leave out 4.90") and not tab.is_checked("Leave out 49.00")
+}

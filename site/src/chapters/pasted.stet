@@ -5,6 +5,7 @@ import ../rules/grid { Layout }
 import ../rules/ledger
 import ../rules/notation { DecimalMark }
 import ../rules/repeats
+import ../rules/selection
 
 pub var text = ""
 
@@ -31,12 +32,8 @@ pub live entries = @cells.entries(@column)
 pub live mark = @chosen_mark else ledger.likely_mark(@entries)
 pub live tally = ledger.tally(@entries, @mark)
 pub live all_repeats = repeats.find(@tally.amounts)
-
-// A value that no longer repeats has no checkbox, so it goes back into the test.
-pub live set_aside = @chosen_aside.filter(amount => @all_repeats.any(it => it.amount == amount))
-pub live tested = ledger.without(@tally.amounts, @set_aside)
-pub live set_aside_count = @tally.amounts.size - @tested.size
-pub live found = findings.examine(@tested)
+pub live selected = selection.select(@tally.amounts, @all_repeats, @chosen_aside)
+pub live found = findings.examine(@selected.tested)
 
 pub fn edit_text(text: Str) {
   @text = text

@@ -39,8 +39,3 @@ pub fn likely_mark(entries: [Entry]) -> DecimalMark {
 fn count_readable(entries: [Entry], mark: DecimalMark) -> Int {
   entries.count(entry => notation.count_whole_digits(entry.text, mark) is not none)
 }
-
-// The amounts that are left when every copy of some values is set aside.
-pub fn without(amounts: [Amount], set_aside: [Amount]) -> List<Amount> {
-  amounts.filter(amount => not set_aside.has(amount))
-}

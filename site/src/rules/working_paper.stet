@@ -1,14 +1,14 @@
 // The findings as plain text, for the audit file. It uses the page's own sentences.
-import ./amount { Amount }
 import ./benford
 import ./findings { Findings }
 import ./ledger { Ledger }
+import ./selection { Selection }
 import ./wording
 
-pub fn write(tally: Ledger, set_aside: [Amount], found: Findings) -> Text {
+pub fn write(tally: Ledger, selected: Selection, found: Findings) -> Text {
   sections = [
     ["First-digit test"],
-    population(tally, set_aside, found),
+    population(tally, selected),
     wording.checks(found).map(check => "{check.answer()} {check.detail}"),
     conclusion(found),
     digit_lines(found),
@@ -17,16 +17,16 @@ pub fn write(tally: Ledger, set_aside: [Amount], found: Findings) -> Text {
   sections.map(lines => lines.join("\n")).join("\n\n")
 }
 
-fn population(tally: Ledger, set_aside: [Amount], found: Findings) -> List<Text> {
+fn population(tally: Ledger, selected: Selection) -> List<Text> {
   var lines: List<Text> = [
-    "Tested: {found.counts.total().with_commas()}, with any credits counted by their size",
+    "Tested: {selected.tested.size.with_commas()}, with any credits counted by their size",
     "Zeros: {tally.zeros.size.with_commas()}",
     "Unreadable: {tally.unreadable.size.with_commas()}",
   ]
 
-  if not set_aside.is_empty() {
-    count = tally.amounts.size - found.counts.total()
-    lines.push("Set aside: {count.with_commas()}. {wording.set_aside_sentence(set_aside)}")
+  if not selected.set_aside.is_empty() {
+    count = selected.set_aside_count.with_commas()
+    lines.push("Set aside: {count}. {wording.set_aside_sentence(selected.set_aside)}")
   }
 
   lines
