@@ -1,5 +1,5 @@
 // All that the page has to say about one list of amounts.
-import ./amount { Amount }
+import ./amount { Amount, Digit }
 import ./benford { Counts }
 import ./range { Range }
 import ./repeats { Repeat }
@@ -19,6 +19,27 @@ pub type Findings {
 pub fn examine(amounts: [Amount]) -> Findings {
   claim result.verdict == verdict.judge(amounts)
   claim result.counts == benford.count(amounts) and result.repeats == repeats.find(amounts)
+  claim result.middle == range.middle_range(amounts)
+
+  // With a verdict, each digit that stands out is a spike once, and no other digit is.
+  claim if not result.verdict.is_withheld() {
+    every digit: Digit {
+      result.spikes.any(spike => spike.digit == digit) == spikes.is_spike(digit, result.counts)
+    }
+  }
+
+  claim result.spikes.all_distinct(spike => spike.digit)
+  claim every spike in result.spikes { spikes.is_explained(spike, result.counts, result.repeats) }
+
+  // A digit that's rarer than the law expects is never called a spike.
+  claim every spike in result.spikes { F64(spike.count) > spike.expected }
+
+  // No value is blamed for another digit's spike, or for more copies than the list has.
+  claim every spike in result.spikes {
+    every cause in spike.causes {
+      cause.amount.first == spike.digit and cause.count == amounts.count_of(cause.amount)
+    }
+  }
 
   counts = benford.count(amounts)
   repeated = repeats.find(amounts)

@@ -1,4 +1,4 @@
-import ./samples { amount, copies, even }
+import ./samples { amount, copies, even, with_counts }
 
 fn causes(spike: Spike) -> List<Text> {
   spike.causes.map(cause => "{cause.amount.written()} × {cause.count}")
@@ -39,4 +39,53 @@ test "a spike is pointed out even where the list as a whole is close" {
 test "repeats are counted without a verdict, but nothing is called a spike" {
   found = examine(even(100) + copies("49", 150))
   expect found.verdict == :too_few and found.spikes.is_empty() and found.repeats.size == 1
+}
+
+fn spike_digits(amounts: [Amount]) -> List<Digit> {
+  examine(amounts).spikes.map(spike => spike.digit)
+}
+
+// A list in which `fours` of the amounts begin with 4. The rest are shared as the law shares them,
+// and none of them repeats.
+fn with_fours(fours: Int, total: Int) -> List<Amount> {
+  var counts = [301, 176, 125, 0, 79, 67, 58, 51, 46].map(share => share * (total - fours) / 903)
+  counts[3] = fours
+  counts[0] += total - counts.sum()
+  with_counts(counts)
+}
+
+// The figures in these tests were worked out separately.
+test "a spike is over 3 standard deviations above the law" {
+  expect spike_digits(with_fours(69, total: 506)) == []   // 2.9999
+  expect spike_digits(with_fours(74, total: 549)) == [4]  // 3.0002
+}
+
+test "a spike is at least a point above the law" {
+  // The law expects 969.1, and both are over 3.3 standard deviations above that.
+  expect spike_digits(with_fours(1069, total: 10_000)) == []
+  expect spike_digits(with_fours(1070, total: 10_000)) == [4]
+}
+
+// The causes that are named when `fours` amounts begin with 4, among them these repeated ones.
+fn causes_among(repeated: [Amount], fours: Int, total: Int) -> List<Text> {
+  others = with_fours(fours - repeated.size, total: total - repeated.size)
+  [spike] = examine(others + repeated).spikes else panic("there should be one spike")
+  causes(spike)
+}
+
+test "a cause has at least five copies" {
+  // The excess is 30.9, so four would be over a tenth of it.
+  expect causes_among(copies("41", 4) + copies("49", 5), fours: 60, total: 300) == ["49.00 × 5"]
+}
+
+test "a cause makes up at least a tenth of the excess" {
+  // The law expects 96.9, so the excess is 99.1 and then 100.1.
+  expect causes_among(copies("49", 10), fours: 196, total: 1000) == ["49.00 × 10"]
+  expect causes_among(copies("49", 10), fours: 197, total: 1000) == []
+}
+
+test "of four values that qualify, the three most frequent are named" {
+  repeated = copies("41", 20) + copies("42", 23) + copies("43", 21) + copies("44", 22)
+  expect causes_among(repeated, fours: 196, total: 1000)
+    == ["42.00 × 23", "44.00 × 22", "43.00 × 21"]
 }

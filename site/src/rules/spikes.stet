@@ -22,20 +22,59 @@ pub fn Spike.excess(self) -> F64 { F64(@count) - @expected }
 // How much of the excess would go if each cause appeared only once. It can be more than 1.
 pub fn Spike.share_explained(self) -> F64 { F64(@causes.sum(cause => cause.count - 1)) / @excess() }
 
+// The claims give README.md's limits as numbers, so that they don't follow a change to the
+// constants.
+pub spec fn is_spike(digit: Digit, counts: Counts) -> Bool {
+  counts.z_score(digit) > 3.0 and counts.excess(digit) >= 0.01 * F64(counts.total())
+}
+
+spec fn may_be_cause(repeat: Repeat, digit: Digit, counts: Counts) -> Bool {
+  repeat.amount.first == digit
+    and repeat.count >= 5
+    and F64(repeat.count) >= counts.excess(digit) / 10.0
+}
+
+// A spike has its digit's figures, and its causes are the first three repeats that qualify.
+pub spec fn is_explained(spike: Spike, counts: Counts, repeats: [Repeat]) -> Bool {
+  spike.count == counts.of(spike.digit)
+    and identical(spike.expected, counts.expected(spike.digit))
+    and spike.causes
+      == repeats.filter(repeat => may_be_cause(repeat, spike.digit, counts)).first_items(3)
+}
+
 // The largest comes first.
 pub fn find(amounts: [Amount], counts: Counts, repeats: [Repeat]) -> List<Spike> {
-  benford.digits
-    .filter(digit => stands_out(digit, counts))
-    .sorted_by(digit => -counts.excess(digit).to_int_clamped(0, amounts.size))
-    .map(digit => explain(digit, amounts, counts, repeats))
+  claim every digit: Digit {
+    result.any(spike => spike.digit == digit) == is_spike(digit, counts)
+  }
+
+  claim result.all_distinct(spike => spike.digit)
+  claim every spike in result { is_explained(spike, counts, repeats) }
+  claim every spike in result { F64(spike.count) > spike.expected }
+
+  standing_out = benford.digits.filter(digit => stands_out(digit, counts))
+  prove every digit: Digit {
+    benford.digits[digit - 1] == digit and standing_out.has(digit) == is_spike(digit, counts)
+  }
+
+  prove standing_out.all_distinct(digit => digit)
+  in_order = standing_out.sorted_by(digit => -counts.excess(digit).to_int_clamped(0, amounts.size))
+  prove every digit: Digit { in_order.has(digit) == is_spike(digit, counts) }
+  prove in_order.all_distinct(digit => digit)
+  in_order.map(digit => explain(digit, amounts, counts, repeats))
 }
 
 fn stands_out(digit: Digit, counts: Counts) -> Bool {
+  claim result == is_spike(digit, counts)
+  claim if result { F64(counts.of(digit)) > counts.expected(digit) }
+
   counts.z_score(digit) > least_z_score
     and counts.excess(digit) >= least_excess_share * F64(counts.total())
 }
 
 fn explain(digit: Digit, amounts: [Amount], counts: Counts, repeats: [Repeat]) -> Spike {
+  claim result.digit == digit and is_explained(result, counts, repeats)
+
   excess = counts.excess(digit)
   var causes = repeats.filter(repeat => repeat.amount.first == digit and matters(repeat, excess))
   causes.truncate(most_causes)
