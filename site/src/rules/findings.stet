@@ -16,6 +16,9 @@ pub type Findings {
   // To point out a spike would be to give a verdict by another name.
   claim if @verdict.is_withheld() { @spikes.is_empty() }
 
+  // The count and the range that the page shows are the ones that the verdict went by.
+  claim @verdict.is_withheld() == (@counts.total() < 300 or not (@middle?.is_wide() else false))
+
 pub fn examine(amounts: [Amount]) -> Findings {
   claim result.verdict == verdict.judge(amounts)
   claim result.counts == benford.count(amounts) and result.repeats == repeats.find(amounts)

@@ -13,7 +13,11 @@ pub const chi_square_limit = 20.09
 
 pub type Verdict = too_few | too_narrow | follows | within_chance | differs
 
-pub fn Verdict.is_withheld(self) -> Bool { self is :too_few | :too_narrow }
+pub fn Verdict.is_withheld(self) -> Bool {
+  claim result == (self is not :follows | :within_chance | :differs)
+
+  self is :too_few | :too_narrow
+}
 
 // Whether `high` is 100 times `low` or more.
 spec fn is_hundredfold(low: Amount, high: Amount) -> Bool {

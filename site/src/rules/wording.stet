@@ -31,9 +31,21 @@ pub fn advice(verdict: Verdict) -> Text {
   if verdict is :differs { "{caution} {meaning(verdict)}" } else { meaning(verdict) }
 }
 
-// The caution is the only part of a verdict that speaks of fraud.
+// The caution is the only part of a verdict that speaks of fraud, in capitals or otherwise.
+const is_fraud_unspoken = Verdict.all.all(verdict => {
+  said = "{headline(verdict)} {advice(verdict)}".replace("A mismatch is not proof of fraud.", "")
+  not said.lower_ascii().contains("fraud")
+})
+
+claim is_fraud_unspoken
+
 claim every verdict: Verdict {
   not headline(verdict).contains("fraud") and not meaning(verdict).contains("fraud")
+}
+
+// A headline says "No verdict" just when there's none.
+claim every verdict: Verdict {
+  headline(verdict).starts_with("No verdict") == verdict.is_withheld()
 }
 
 pub fn spike_title(spike: Spike) -> Text {
@@ -74,6 +86,9 @@ pub data Check { key title: Text, is_met: Bool, detail: Text }
 pub fn Check.answer(self) -> Text { "{@title}? {if @is_met { "Yes" } else { "No" }}." }
 
 pub fn checks(findings: Findings) -> List<Check> {
+  // The page never shows a verdict beside a check that failed, or withholds one without a reason.
+  claim result.all(check => check.is_met) == not findings.verdict.is_withheld()
+
   total = findings.counts.total()
   [
     Check {
