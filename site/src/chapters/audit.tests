@@ -99,6 +99,7 @@ test "the copied note has the counts, the verdict with its caution, and each spi
     "Set aside: 3. This leaves out every 7.00.",
   ]
   expect lines[10].starts_with("Doesn't match Benford's law. A mismatch is not proof of fraud.")
+  expect lines.count(line => line.lower_ascii().contains("fraud")) == 1
   expect lines[12].contains("49.00 appears 150 times")
   expect lines.has("Beginning with 4: 246 (expected 111.4)")
 }

@@ -89,3 +89,17 @@ test "of four values that qualify, the three most frequent are named" {
   expect causes_among(repeated, fours: 196, total: 1000)
     == ["42.00 × 23", "44.00 × 22", "43.00 × 21"]
 }
+
+test "a larger spike comes first even if its digit is higher" {
+  expect spike_digits(even(1000) + copies("49", 100) + copies("750", 150)) == [7, 4]
+}
+
+test "a crowd makes up at least half of the excess" {
+  (crowded, is_crowd) = each((43, false), (44, true))
+
+  // The other 4s have 15 that begin with 49, and the law expects 8.8. Half of the excess is 49.5.
+  under_limit = List.filled_by(crowded, i => amount("499.{i.zero_pad(2)}"))
+  others = with_fours(196 - crowded, total: 1000 - crowded)
+  [spike] = examine(others + under_limit).spikes else panic("there should be one spike")
+  expect (spike.crowd is not none) == is_crowd
+}

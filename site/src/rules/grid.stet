@@ -15,11 +15,26 @@ const sample_size = 200
 
 pub type Grid { rows: List<Row>, pub readonly width: Size }
 
+spec fn is_digit_code(code: Int) -> Bool { '0' <= code <= '9' }
+
+spec fn digit_codes(text: Str) -> [Int] { utf8_chars(text).filter(is_digit_code) }
+
 // Gives the text plain line endings. Amounts that were typed along one line each get their own.
 pub fn tidy(text: Str) -> Text {
-  plain = text.replace("\r\n", "\n").replace("\r", "\n")
+  // No digit is lost, added or moved.
+  claim digit_codes(result) == digit_codes(text)
+
+  plain = break_at(break_at(text, "\r\n"), "\r")
   if plain.trim().has('\n') { return plain }
-  plain.replace(", ", "\n").replace(";", "\n").replace("\t", "\n")
+  break_at(break_at(break_at(plain, ", "), ";"), "\t")
+}
+
+fn break_at(text: Str, gap: Str) -> Text {
+  proved require digit_codes(gap).is_empty()
+  claim digit_codes(result) == digit_codes(text)
+
+  proof utf8_chars_replaced(text, gap, "\n", is_digit_code)
+  text.replace(gap, "\n")
 }
 
 pub fn likely_layout(text: Str) -> Layout {

@@ -88,6 +88,43 @@ test "a spreadsheet's blank rows aren't entries" {
   expect summary("Who,Amount\n,\nAnn,5\n\"\",\"\"\n \u{a0},\nBo,") == "5.00 ?@1 ?@6"
 }
 
+test "spaces may surround a quoted cell, but text after its quote isn't dropped" {
+  expect summary("Who,Amount\nAnn, \"1,200\" \nBo,\"12\"5") == "1,200.00 ?@1 ?@3"
+}
+
+test "a row with too many cells is unreadable, even if they're all digits" {
+  expect summary("Boxes,Amount\n1,5\n2,300,400") == "5.00 ?@1 ?@3"
+}
+
+test "a row that's copied by itself is a list" {
+  expect summary("12\t0\t7.5") == "12.00 7.50 zero@2"
+}
+
+test "a point is taken for the decimal mark unless a comma reads more" {
+  expect summary("1.200\n3.400") == "1.20 3.40"
+  expect summary("1.200\n3,4\n5,6\n7.8") == "1,200.00 3.40 5.60 ?@4"
+}
+
+table Payee | cell: Str {
+  named     | "Acme"
+  ditto     | `"`
+  inches    | `Pipe 5"`
+  left_open | `"Acme`
+  quoted    | `"Hill, A"`
+}
+
+test "a ledger's amounts all come through, in order" (ledger_rows: List<(Payee, u16)>) {
+  separator = each("\t", ";", ",")
+  ending = each("\n", "\r\n", "\r")
+  var pasted = "Who{separator}Amount{ending}Ann{separator}1.00", expected = "1.00"
+  for (payee, dollars) in ledger_rows {
+    pasted.add("{ending}{payee.cell}{separator}{dollars}.25")
+    expected.add(" {Int(dollars).with_commas()}.25")
+  }
+
+  expect summary(pasted) == "{expected} ?@1"
+}
+
 test "columns are named by their headings, if they have them" {
   expect split("Report\nWho\t\tNet\nAnn\tx\t5", :tabs).names() == ["Who", "Column 2", "Net"]
   expect split("Ann\t5\nBo\t6", :tabs).names() == ["Column 1", "Column 2"]

@@ -84,6 +84,8 @@ test "dates, references and typos are unreadable" {
     "0,123",
     "1234,567",
     "1,234 567",
+    "123,45,678",
+    "1,2345,678",
     "1.2.3",
     "12 34",
     "(12",
