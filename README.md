@@ -22,34 +22,48 @@ In site/src, rules/ has the plain functions and their claims, chapters/ has the 
 The proofs are of the functions in rules/, for calls that return. That the page shows their answers is only tested.
 
 **First digits are read exactly from the text.**
-- Proved: an amount's first digit is the first character from 1 to 9 in its entry. A plain run of digits is never called unreadable. Each digit's count is the number of amounts that begin with it.
-- Only tested: which other notations count as amounts, an amount's size and later digits, and how a paste is split into entries.
+- Proved: an amount's first digit is the first character from 1 to 9 in its entry, its later digits are the entry's, and its size is the first digit's place value under the chosen decimal mark. A bare number such as 1234, 1234.5 or 1,234.50 is never called unreadable, and nor is 1.234,50 when the mark is a comma. Each digit's count is the number of amounts that begin with it.
+- Only tested: that signs, currencies, other groupings and a leading mark (.50) are accepted, and that dates and references aren't. So is the size where the mark comes between a letter and the first digit, as in Rs.50.
 
-**Zeros and unreadable entries are counted separately.**
-- Proved: every entry is counted once, as an amount, a zero or unreadable. An entry that's counted as a zero has a 0 in it, and no other digit.
+**Zeros and unreadable entries are counted separately, and no row vanishes.**
+- Proved: tidying a paste's line endings keeps its digits. In any layout, each line that has a digit then begins one entry, or else quotes join it to an earlier line and it's in the list of joined lines, which the page points out. Every entry is counted once, as an amount, a zero or unreadable. An entry that's counted as a zero has a 0 in it, and no other digit.
+- Only tested: where a row's cells begin and end, which quotes join lines, which cell becomes the entry, that lines without digits are counted too, and the guesses at the layout, the column and the mark.
 
 **There's no verdict on too few amounts, or on too narrow a range.**
-- Proved: a list is called too short exactly when it has under 300 amounts. There's no verdict if 95% of the amounts are within a factor of 100. The range is no objection if more than 5% of them are at least 100 times another group of more than 5%. Without a verdict, there are no spikes and no statistics.
-- Only tested: which verdict a suitable list gets, and the statistics behind it.
+- Proved: a list is called too short exactly when it has under 300 amounts. There's no verdict if 95% of the amounts span less than a factor of 100. The range is no objection if more than 5% of them are at least 100 times another group of more than 5%. There's a verdict exactly when both of the page's checks are met. Without one, there are no spikes and no statistics.
+
+**A suitable list gets the verdict that its figures call for.**
+- Proved: it's close exactly when its mean absolute deviation is at most 0.012, and a mismatch exactly when that's over 0.012 and its chi-square is over 20.09. The law's shares match the published ones to five decimals. A list whose digits are all within 1 percentage point of those is never a mismatch, and one with a digit that's 11 points out is never close.
+- Only tested: the formulas for the two figures, against a plain model and with lists on each side of both limits.
 
 **A mismatch is never called proof of fraud.**
-- Proved: the advice on a mismatch begins "A mismatch is not proof of fraud", and no verdict's headline or explanation has the word "fraud" apart from that.
-- Only tested: that the rest of the page doesn't use the word otherwise.
+- Proved: the advice on a mismatch begins "A mismatch is not proof of fraud", and no verdict's headline or advice has the word "fraud" apart from that.
+- Only tested: that the rest of the page and the copied note don't use the word otherwise.
 
-**Repeated values are counted correctly.**
-- Proved: every amount that appears twice or more is listed with its true count, the most frequent first.
-- Only tested: that different spellings of an amount are taken as equal, which digits are spikes, which repeats are blamed for them, and setting values aside.
+**Repeated values are counted correctly, and spikes are traced to them.**
+- Proved: every amount that appears twice or more is listed just once with its true count, the most frequent first. Given a verdict, the spikes are exactly the digits that pass the limits below, and each is more common than the law expects. A spike's causes are the most frequent repeats of its digit that qualify, up to three.
+- Only tested: the formulas for a digit's excess and its standard deviations, with lists on each side of every limit. So are the order of the spikes, the crowds, the wording of a cause, and that different spellings of an amount are taken as equal.
+
+**Setting a value aside takes out that value alone.**
+- Proved: all its copies go, and all copies of every other value stay. Tested, set aside, zeros and unreadable add up to the entries.
+- Only tested: that the buttons and checkboxes choose the right values.
+
+**Pasted amounts are never saved or sent.**
+- Checked by the compiler, from package.stet: no code makes a request or loads an address, and only the first chapter, which can't read the paste, uses storage. That doesn't cover links, or the note that you choose to copy.
 
 ## What was decided where the brief is silent
 
 - **The range** is that of the middle 90%, so that a few stray amounts can't widen it. Zeros, unreadable entries and values that are set aside don't count towards the 300.
 - **A mismatch** takes both a mean absolute deviation over 0.012 and a chi-square over 20.09. The first alone would flag most short lists, and the second most long ones. All these limits are rules of thumb.
-- **A spike** is a digit that's over 3 standard deviations and at least 1 percentage point above the law. Up to three values are named as its causes, if each appears at least five times and makes up a tenth of the excess.
+- **A spike** is a digit that's over 3 standard deviations and at least 1 percentage point above the law. Up to three values are named as its causes, if each appears at least five times and makes up a tenth of the excess. Other amounts that share their first two digits are called a crowd if they make up half of it.
 - **Credits** count by their size, so (49.00) repeats 49.00.
-- **Unreadable** covers headings, dates, empty cells, a lone dash, unknown currencies, and 1.2E+05, which a spreadsheet has already rounded. Blank lines aren't entries.
+- **Unreadable** covers headings, dates, empty cells, a lone dash, unknown currencies, and 1.2E+05, which a spreadsheet has already rounded. Blank lines and blank rows aren't entries.
+- **Quotes** make a cell as they do in CSV, even over several lines. But two quotes that each stand alone in a cell are ditto marks, and a quote isn't taken to run over what looks like another row with a number in it. If quotes do join lines, the page says so.
+- **A row with too many cells** is unreadable, unless the spare ones are empty. So an unquoted comma can still shift the columns of a row that ends in an empty cell.
+- **A point straight after Rs, kr or Fr** is the currency's, so Rs.50 is fifty, and Rs -.50 is a half.
 - **The layout, the column and the decimal mark are guessed.** The page shows its guesses and how the first amounts were read, and each guess can be changed.
 - **The monthly fee** can be billed by itself, or added to every invoice. The two break the pattern in different ways.
 
 ## Stet's parts
 
-The page uses the look, icons, toasts, uploads and extra/data_table. It leaves out the combobox, since the invented amounts have no options to pick from and may repeat, and extra/zoomable, since a drag on the wheel turns its hand. There's no part for charts, so those are drawn here.
+The page uses the look, icons, toasts, uploads and extra/data_table. It leaves out the combobox, since the invented amounts have no options to pick from and may repeat, and extra/zoomable, since a drag on the wheel turns its hand. There's no part for charts, so those are drawn here. It doesn't use the csv library's reader, which takes the rows between two ditto marks for one cell.
