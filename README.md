@@ -42,7 +42,7 @@ The proofs are of the functions in rules/, for calls that return. That the page 
 
 **Repeated values are counted correctly, and spikes are traced to them.**
 - Proved: every amount that appears twice or more is listed just once with its true count, the most frequent first. Given a verdict, the spikes are exactly the digits that pass the limits below, and each is more common than the law expects. A spike's causes are the most frequent repeats of its digit that qualify, up to three.
-- Only tested: the formulas for a digit's excess and its standard deviations, with lists on each side of every limit. So are the order of the spikes, the crowds, the wording of a cause, and that different spellings of an amount are taken as equal.
+- Only tested: the formulas for a digit's expected count, excess and standard deviations, with lists on each side of every limit. So are the order of the spikes, the crowds, the wording of a cause, and that different spellings of an amount are taken as equal.
 
 **Setting a value aside takes out that value alone.**
 - Proved: all its copies go, and all copies of every other value stay. Tested, set aside, zeros and unreadable add up to the entries.
