@@ -52,6 +52,10 @@ test "pasted amounts aren't saved" {
   expect tab.value("Your amounts") == ""
 }
 
+test "the browser is told not to keep pasted amounts for restoring its tabs" {
+  expect open_tab("/").attribute("Your amounts", "autocomplete") == "off"
+}
+
 test "a paste over the old list is read afresh" {
   tab = open_tab("/")
   paste(tab, ["1.200", "3.400"])
