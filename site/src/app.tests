@@ -33,6 +33,20 @@ test "the page speaks of fraud only to say that a mismatch isn't proof of it" {
   expect mentions_fraud(tab)
 }
 
+// A browser writes a field's text to disk, to restore the tab, unless the field opts out. And a
+// spelling checker may send it away.
+test "no field lets the browser keep what's typed, and no text box is sent for spelling" {
+  tab = open_tab("/")
+  tab.click("A year of supplier invoices")
+  typed_in = "input:not([type=range]):not([type=checkbox]):not([type=file])"
+  for field in [typed_in, "textarea"] {
+    expect tab.count(css(field)) > 0
+    expect tab.count(css("{field}[autocomplete=off]")) == tab.count(css(field))
+  }
+
+  expect tab.count(css("textarea[spellcheck=false]")) == tab.count(css("textarea"))
+}
+
 test "it fits a phone, even with absurd amounts" {
   set_time_limit(120s)
   tab = open_tab("/")
