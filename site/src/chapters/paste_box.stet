@@ -52,6 +52,7 @@ pub view PasteBox() {
     <label>
       "Your amounts"
       <textarea
+        autocomplete="off"
         spellcheck="false"
         wrap="off"
         placeholder="1,204.50\n$86.00\n(312.75)\n…"
