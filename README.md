@@ -49,7 +49,7 @@ The proofs are of the functions in rules/, for calls that return. That the page 
 - Only tested: that the buttons and checkboxes choose the right values.
 
 **Pasted amounts are never saved or sent.**
-- Checked by the compiler, from package.stet: no code makes a request or loads an address, and only the first chapter, which can't read the paste, uses storage. That doesn't cover links, or the note that you choose to copy.
+- Checked by the compiler, from package.stet: no code makes a request or loads an address, and only the first chapter uses storage. It can't read the paste, and the code that can read it can't call that chapter. That doesn't cover links, or the note that you choose to copy.
 - Only tested: that the box tells the browser not to keep its text for restoring tabs, and not to check its spelling. It's up to the browser to obey.
 
 ## What was decided where the brief is silent
