@@ -45,6 +45,18 @@ test "a row that's split in the wrong place is unreadable, and isn't misread" {
   expect summary("Who,Amount\n\"Ann,5\nBo,6") == "5.00 6.00 ?@1"
 }
 
+test "an unquoted comma isn't hidden by an empty cell at the end of its row" {
+  expect summary("Who,Amount,Note\nAnn,1,200.50,\nBo,45.00,") == "45.00 ?@1 ?@2"
+  expect summary("Who,Boxes,Amount,Note\nHill, A,5,700,\nBo,1,80,") == "80.00 ?@1 ?@2"
+  expect summary("Who,Debit,Credit\nAnn,1,200.50,\nBo,,45.00\nCy,,46.00") == "45.00 46.00 ?@1 ?@2"
+}
+
+test "nor is it hidden where rows leave off their empty cells, or have no headings" {
+  expect summary("Who,Amount,Note\nAnn,1,200.50\nBo,45.00\nCy,8.00\nDi,9.00,paid\nEd,7.00")
+    == "45.00 8.00 9.00 7.00 ?@1 ?@2"
+  expect summary("Ann,1,200.50\nBo,3,400.00\nCy,8.00") == "8.00 ?@1 ?@2"
+}
+
 test "ditto marks don't swallow the rows between them" {
   separator = each("\t", ";", ",")
   pasted = """
