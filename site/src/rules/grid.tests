@@ -1,3 +1,6 @@
+import ./amount { Amount }
+import ./reading { amount_of }
+
 // Reads a paste as the page does when the reader makes no choices of her own.
 fn summary(pasted: Str) -> Text {
   text = tidy(pasted)
@@ -135,6 +138,41 @@ test "a ledger's amounts all come through, in order" (ledger_rows: List<(Payee, 
   }
 
   expect summary(pasted) == "{expected} ?@1"
+}
+
+// How an export ends a row whose last cell, a note, is empty.
+type Ending = empty_note | extra_separator | left_off | left_off_without_headings
+
+data Invoice { is_surname_first: Bool, boxes: u8, cents: u32, is_paid: Bool }
+
+test "with nothing quoted, a row gives its own amount or is unreadable" (
+  drawn: List<Invoice>,
+  ending: Ending,
+) {
+  // Two rows have no commas to be misled by. With none, a ledger could be read either way.
+  plain = Invoice { is_surname_first: false, boxes: 2, cents: 45_00, is_paid: false }
+  var lines = List<Text>(), expected = List<Amount?>()
+  if ending != :left_off_without_headings {
+    lines.push("Who,Boxes,Amount,Note")
+    expected.push(none)
+  }
+
+  for invoice in drawn.first_items(50) + [plain, plain] {
+    who = if invoice.is_surname_first { "Hill, A" } else { "Acme" }
+    amount = "{Int(invoice.cents / 100).with_commas()}.{Int(invoice.cents % 100).zero_pad(2)}"
+    note = if invoice.is_paid { "paid" } else { "" }
+    end = match ending {
+      :empty_note => ",{note}"
+      :extra_separator => ",{note},"
+      :left_off | :left_off_without_headings => ""
+    }
+
+    lines.push("{who},{invoice.boxes},{amount}{end}")
+    is_intact = not who.has(',') and not amount.has(',')
+    expected.push(if is_intact { amount_of(amount) } else { none })
+  }
+
+  expect split(lines.join("\n"), :commas).entries(2).map(entry => amount_of(entry.text)) == expected
 }
 
 test "columns are named by their headings, if they have them" {
