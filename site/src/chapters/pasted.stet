@@ -22,7 +22,7 @@ live cells = grid.split(@tidy_text, @layout)
 pub live column_names = @cells.names()
 pub live long_rows = @cells.long_rows()
 
-pub live column: Size = if @chosen_column is some(chosen) and chosen < @cells.width {
+pub live column: Size = if @chosen_column is some(chosen) and chosen < @cells.width() {
   chosen
 } else {
   @cells.likely_column()

@@ -2,6 +2,7 @@
 import ./ledger { Entry }
 import ./notation { is_number }
 import ./rows { Row }
+import ./shape { Shape }
 
 pub table Layout | label: Str               | separator: Ascii? {
   list           | "One amount to a line"   | none
@@ -13,7 +14,9 @@ pub table Layout | label: Str               | separator: Ascii? {
 // The guesses below look at no more than this many rows.
 const sample_size = 200
 
-pub type Grid { rows: List<Row>, pub readonly width: Size }
+pub type Grid { rows: List<Row>, shape: Shape }
+
+pub fn Grid.width(self) -> Size { @shape.width }
 
 spec fn is_digit_code(code: Int) -> Bool { '0' <= code <= '9' }
 
@@ -77,19 +80,7 @@ pub fn split(text: Str, layout: Layout) -> Grid {
   claim result.rows == rows.split(text.lines(), layout.separator)
 
   found = rows.split(text.lines(), layout.separator)
-  Grid { width: usual_width(found, layout), rows: found }
-}
-
-// It's the number of cells that most rows have, and a tie goes to the earlier row. But unquoted
-// amounts such as 1,200 can give most rows a cell too many, so with commas the headings decide.
-fn usual_width(found: [Row], layout: Layout) -> Size {
-  first = found.first() else return 1
-  if layout == :commas and first.cells.size > 1 and not first.cells.any(cell => is_number(cell)) {
-    return first.cells.size
-  }
-
-  widths = found.first_items(sample_size).map(row => row.cells.size)
-  widths.min_by(width => -widths.count(it => it == width)) else 1
+  Grid { shape: shape.measure(found.first_items(sample_size), layout.separator), rows: found }
 }
 
 // There's an entry for every row, so that a heading or an empty cell is counted as unreadable.
@@ -97,7 +88,7 @@ pub fn Grid.entries(self, column: Size) -> List<Entry> {
   claim result.size == @rows.size
   claim every index, row in @rows { result[index].line == row.line }
 
-  @rows.map(row => Entry { line: row.line, text: cell_in(row, column, @width) })
+  @rows.map(row => Entry { line: row.line, text: @cell_in(row, column) })
 }
 
 pub data Span { line: Int, last_line: Int }
@@ -115,13 +106,9 @@ pub fn Grid.long_rows(self) -> List<Span> {
     .map(row => Span { line: row.line, last_line: row.last_line })
 }
 
-// A row with cells to spare was split inside a name or an amount, so its columns can't be trusted.
-// It's given whole, in a form that doesn't read as an amount.
-fn cell_in(row: Row, column: Size, width: Size) -> Text {
-  if row.cells.size > width and not row.cells[width..].all(cell => cell.is_blank()) {
-    return row.cells.join(" | ")
-  }
-
+// A row that doesn't fit is given whole, in a form that doesn't read as an amount.
+fn Grid.cell_in(self, row: Row, column: Size) -> Text {
+  if not @shape.fits(row) { return row.cells.join(" | ") }
   unquoted(row.cells.get(column)?.trim() else "")
 }
 
@@ -130,9 +117,9 @@ fn unquoted(cell: Str) -> Str { cell.strip_prefix("\"")?.strip_suffix("\"") else
 
 // The columns' headings, or their numbers if the first full row isn't a row of headings.
 pub fn Grid.names(self) -> List<Text> {
-  first = @rows.first_where(row => row.cells.size == @width)?.cells else List<Text>()
+  first = @rows.first_where(row => row.cells.size == @width())?.cells else List<Text>()
   has_headings = not first.any(cell => is_number(cell))
-  List.filled_by(@width, column => {
+  List.filled_by(@width(), column => {
     heading = first.get(column)?.trim() else ""
     if has_headings and not heading.is_empty() {
       heading.first_chars(40)
@@ -145,18 +132,17 @@ pub fn Grid.names(self) -> List<Text> {
 // Invoice numbers read as amounts too, so this goes first by a column's heading, and then by how
 // many of its numbers have a decimal mark, a sign or a currency.
 pub fn Grid.likely_column(self) -> Size {
-  scores = List.filled_by(@width, column => @score(column))
+  scores = List.filled_by(@width(), column => @score(column))
   names = @names()
   best = List
-    .filled_by(@width, column => column)
+    .filled_by(@width(), column => column)
     .max_by(column => (scores[column].1 > 0 and names_money(names[column]), scores[column], column))
   best else 0
 }
 
 fn Grid.score(self, column: Size) -> (Int, Int) {
-  numbers = @rows.first_items(sample_size)
-    .map(row => cell_in(row, column, @width))
-    .filter(cell => is_number(cell))
+  numbers =
+    @rows.first_items(sample_size).map(row => @cell_in(row, column)).filter(cell => is_number(cell))
   (numbers.count(cell => not cell.bytes.all(byte => byte.is_digit())), numbers.size)
 }
 

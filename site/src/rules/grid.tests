@@ -43,7 +43,7 @@ test "quoted cells may hold commas and line breaks" {
 }
 
 test "a row that's split in the wrong place is unreadable, and isn't misread" {
-  expect summary("Who,Amount\nAnn,5\nUnit 4,7,900\nBo,6,") == "5.00 6.00 ?@1 ?@3"
+  expect summary("Who,Amount\nAnn,5\nUnit 4,7,900\nBo,6,") == "5.00 ?@1 ?@3 ?@4"
   expect summary("Who,Amount\nAnn,1,200.50\nBo,3,400.00\nCy,8") == "8.00 ?@1 ?@2 ?@3"
   expect summary("Who,Amount\n\"Ann,5\nBo,6") == "5.00 6.00 ?@1"
 }
@@ -58,6 +58,14 @@ test "nor is it hidden where rows leave off their empty cells, or have no headin
   expect summary("Who,Amount,Note\nAnn,1,200.50\nBo,45.00\nCy,8.00\nDi,9.00,paid\nEd,7.00")
     == "45.00 8.00 9.00 7.00 ?@1 ?@2"
   expect summary("Ann,1,200.50\nBo,3,400.00\nCy,8.00") == "8.00 ?@1 ?@2"
+}
+
+test "a separator that ends most rows is no sign of a split, and a tab never is" {
+  expect summary("Who,Amount\nAnn,5,\nBo,6,\nCy,1,200,") == "5.00 6.00 ?@1 ?@4"
+  expect summary("Who, Town, Amount\nAnn, Hull, 5,\nBo, York, 6,") == "5.00 6.00 ?@1"
+  expect summary("Boxes,Amount\n5,700.00,\n2,30.00,\n1,4500.00,") == "700.00 30.00 4,500.00 ?@1"
+  expect summary("Who;Boxes;Amount;Note\nHill; Bo;5;700;\nCy;1;80;") == "80.00 ?@1 ?@2"
+  expect summary("Who\tAmount\nAnn\t5\nBo\t6\t\t") == "5.00 6.00 ?@1"
 }
 
 test "ditto marks don't swallow the rows between them" {

@@ -1,0 +1,61 @@
+// How many cells a paste's rows should have. A row with more was split inside a name or an amount,
+// as "Ann,1,200.50" is, so its columns can't be trusted.
+import ./notation { is_number }
+import ./rows { Row }
+
+// `usual_size` is the number of cells in most rows. It's more than `width` if they end with a spare
+// separator, and less if they leave off their empty cells.
+pub type Shape { pub readonly width: Size, usual_size: Size, separator: Ascii? }
+
+pub fn measure(sample: [Row], separator: Ascii?) -> Shape {
+  first = sample.first() else return Shape { width: 1, usual_size: 1, separator }
+  usual_size = usual_size_of(sample, separator)
+
+  // Unquoted commas can give most rows a cell too many, so there the headings decide.
+  has_headings = first.cells.size > 1 and not first.cells.any(cell => is_number(cell))
+  width = if separator == some(',') and has_headings { first.cells.size } else { usual_size }
+  Shape { width, usual_size, separator }
+}
+
+// A row counts towards each size that it may have been meant to have. A tie goes to the earlier row.
+fn usual_size_of(sample: [Row], separator: Ascii?) -> Size {
+  sizes = sample.map(row => row.cells.size)
+  meant = sample.map(row => (row.cells.size - count_doubtful(row, separator), row.cells.size))
+  sizes.min_by(size => -meant.count(((fewest, most)) => fewest <= size <= most))
+    else panic("the sample has rows")
+}
+
+pub fn Shape.fits(self, row: Row) -> Bool {
+  size = row.cells.size
+  if size > @width and not row.cells[@width..].all(cell => cell.is_blank()) { return false }
+
+  // No name or amount has a tab in it.
+  if size <= @usual_size or @separator == some('\t') { return true }
+
+  // The row is longer than most. It may only have filled a column that they leave off.
+  size <= @width and count_doubtful(row, @separator) == 0
+}
+
+// How many of the commas between a row's cells look like part of a name or an amount.
+fn count_doubtful(row: Row, separator: Ascii?) -> Int {
+  if separator != some(',') { return 0 }
+  later = row.cells[1..]
+  is_spaced_out = later.all(cell => cell.is_empty() or cell.starts_with(" "))
+  var count = 0
+  for before, cell in later {
+    continues_name = cell.starts_with(" ") and not is_spaced_out and not is_number(cell)
+    if continues_name or are_thousands(row.cells[before], cell) { count += 1 }
+  }
+
+  count
+}
+
+const digits = ascii_set("0123456789")
+
+// As with "$1" and "200.50".
+fn are_thousands(before: Str, after: Str) -> Bool {
+  start = before.bytes.find_in(digits) else return false
+  before.size - start <= 3
+    and before.bytes.skip(start, digits) == before.size
+    and after.bytes.skip(0, digits) == 3
+}
