@@ -68,6 +68,18 @@ test "a separator that ends most rows is no sign of a split, and a tab never is"
   expect summary("Who\tAmount\nAnn\t5\nBo\t6\t\t") == "5.00 6.00 ?@1"
 }
 
+test "a report's title isn't taken for its headings" {
+  expect summary("Purchases, Q4\nDate,Who,Amount\n1/2/26,Ann,5.00\n1/2/26,Bo,6.00")
+    == "5.00 6.00 ?@1 ?@2"
+  expect summary("Purchases\t\t\nWho\tAmount\tBalance\nAnn\t5.00\t105.00\nBo\t6.00\t111.00")
+    == "5.00 6.00 ?@1 ?@2"
+}
+
+test "headings make columns even under a title, or with a year in one of them" {
+  expect summary("Sales\nid,total\n1,250.00\n2,300.00\n3,45.00") == "250.00 300.00 45.00 ?@1 ?@2"
+  expect summary("id,total 2026\n1,250.00\n2,300.00\n3,45.00") == "250.00 300.00 45.00 ?@1"
+}
+
 test "ditto marks don't swallow the rows between them" {
   separator = each("\t", ";", ",")
   pasted = """
