@@ -195,6 +195,42 @@ test "with nothing quoted, a row gives its own amount or is unreadable" (
   expect split(lines.join("\n"), :commas).entries(2).map(entry => amount_of(entry.text)) == expected
 }
 
+// What a report may have above its headings. A spreadsheet pads each to the full width.
+table Title | text: Str {
+  one_word  | "Purchases"
+  period    | "Purchases, Q4 2026"
+  address   | "Acme Ltd, 1 High St, Leeds, LS1 4AP, UK"
+  year      | "Year|2026"
+  author    | "Run by|Ann"
+}
+
+// In the second, a row could also be a single amount with commas between its thousands.
+table Report | headings: Str            | row: Str {
+  named      | "Who|Amount|Balance"     | "Ann|#.25|9000.75"
+  numbered   | "Id|Amount 2026|Balance" | "7|#|900.75"
+}
+
+test "whatever titles a report has, its Amount column is read" (
+  drawn: List<Title>,
+  report: Report,
+  is_padded: Bool,
+) {
+  separator = each("\t", ";", ",")
+  var lines = drawn.first_items(5).map(title => {
+    padding = if is_padded { 2 - title.text.bytes.count(byte => byte == '|') } else { 0 }
+    title.text + "|".repeat(padding)
+  })
+
+  lines.push(report.headings)
+  for dollars in 100..120 { lines.push(report.row.replace("#", "{dollars}")) }
+  text = lines.join("\n").replace("|", separator)
+  grid = split(text, likely_layout(text))
+  expect grid.names() == report.headings.split_text("|").map(heading => Text(heading))
+  entries = grid.entries(grid.likely_column())
+  expect entries.last_items(20).map(entry => entry.text.trim_suffix(".25").to_int())
+    == List.filled_by(20, i => some(100 + i))
+}
+
 test "columns are named by their headings, if they have them" {
   expect split("Report\nWho\t\tNet\nAnn\tx\t5", :tabs).names() == ["Who", "Column 2", "Net"]
   expect split("Ann\t5\nBo\t6", :tabs).names() == ["Column 1", "Column 2"]
