@@ -49,10 +49,16 @@ pub fn likely_layout(text: Str) -> Layout {
 
   // A comma between two digits may be part of an amount, and splitting "XOF 1,200" there would give
   // it the wrong first digit. So only a heading such as "id,total" makes those into columns.
-  first = lines[0]
-  has_heading =
-    first.has(',') and not first.contains(", ") and not first.bytes.any(it => it.is_digit())
+  has_heading = lines[..(lines.find_where(may_be_amount) else lines.size)].any(may_be_headings)
   if has_heading or lines.count(has_loose_comma) * 2 > lines.size { :commas } else { :list }
+}
+
+fn may_be_amount(line: Str) -> Bool {
+  is_number(line) or (line.has(',') and not has_loose_comma(line))
+}
+
+fn may_be_headings(line: Str) -> Bool {
+  line.has(',') and not line.contains(", ") and not line.split(',').list().any(is_number)
 }
 
 fn has_loose_comma(line: Str) -> Bool {
@@ -115,17 +121,11 @@ fn Grid.cell_in(self, row: Row, column: Size) -> Text {
 // A CSV file with one column has no separators, but it still quotes an amount such as "1,200".
 fn unquoted(cell: Str) -> Str { cell.strip_prefix("\"")?.strip_suffix("\"") else cell }
 
-// The columns' headings, or their numbers if the first full row isn't a row of headings.
+// The columns' headings, or their numbers if they have none.
 pub fn Grid.names(self) -> List<Text> {
-  first = @rows.first_where(row => row.cells.size == @width())?.cells else List<Text>()
-  has_headings = not first.any(cell => is_number(cell))
   List.filled_by(@width(), column => {
-    heading = first.get(column)?.trim() else ""
-    if has_headings and not heading.is_empty() {
-      heading.first_chars(40)
-    } else {
-      "Column {column + 1}"
-    }
+    heading = @shape.headings.get(column)?.trim() else ""
+    if heading.is_empty() { "Column {column + 1}" } else { heading.first_chars(40) }
   })
 }
 

@@ -80,6 +80,11 @@ test "headings make columns even under a title, or with a year in one of them" {
   expect summary("id,total 2026\n1,250.00\n2,300.00\n3,45.00") == "250.00 300.00 45.00 ?@1"
 }
 
+test "headings may be padded with spaces, but can't come after an amount" {
+  expect summary("Ledger\tMonday\t\nWho\t Amount \t Balance \nAnn\t5\t6.00") == "5.00 ?@1 ?@2"
+  expect summary("5.00\nn/a,tbc\n1,200.50\n3,400.00") == "5.00 1,200.50 3,400.00 ?@2"
+}
+
 test "ditto marks don't swallow the rows between them" {
   separator = each("\t", ";", ",")
   pasted = """

@@ -1,20 +1,49 @@
-// How many cells a paste's rows should have. A row with more was split inside a name or an amount,
-// as "Ann,1,200.50" is, so its columns can't be trusted.
+// A paste's headings, and how many cells its rows should have. A row with more was split inside a
+// name or an amount, as "Ann,1,200.50" is, so its columns can't be trusted.
 import ./notation { is_number }
 import ./rows { Row }
 
 // `usual_size` is the number of cells in most rows. It's more than `width` if they end with a spare
 // separator, and less if they leave off their empty cells.
-pub type Shape { pub readonly width: Size, usual_size: Size, separator: Ascii? }
+pub type Shape {
+  pub readonly headings: List<Text>,
+  pub readonly width: Size,
+  usual_size: Size,
+  separator: Ascii?,
+}
+
+// The headings are looked for in no more than this many rows.
+const top_size = 20
 
 pub fn measure(sample: [Row], separator: Ascii?) -> Shape {
-  first = sample.first() else return Shape { width: 1, usual_size: 1, separator }
-  usual_size = usual_size_of(sample, separator)
+  if sample.is_empty() { return Shape { headings: [], width: 1, usual_size: 1, separator } }
+  at = find_headings(sample.first_items(top_size))
+  headings = at.map(index => copy sample[index].cells) else List<Text>()
+  usual_size = usual_size_of(sample[(at else 0)..], separator)
 
   // Unquoted commas can give most rows a cell too many, so there the headings decide.
-  has_headings = first.cells.size > 1 and not first.cells.any(cell => is_number(cell))
-  width = if separator == some(',') and has_headings { first.cells.size } else { usual_size }
-  Shape { width, usual_size, separator }
+  width = if separator == some(',') and headings.size > 1 { headings.size } else { usual_size }
+  Shape { headings, width, usual_size, separator }
+}
+
+// The headings have no number among them, and fill more cells than any title above them.
+fn find_headings(top: [Row]) -> Size? {
+  var found: Size? = none, fullest = (0, 0)
+  for index, row in top {
+    if fullness(row) > fullest {
+      fullest = fullness(row)
+      if not row.cells.any(cell => is_number(cell)) { found = index }
+    }
+  }
+
+  found
+}
+
+// A title such as "Purchases, Q4" is split at its comma, so a cell such as " Q4" only breaks a tie.
+// Excel's accounting format pads a heading on both sides.
+fn fullness(row: Row) -> (Int, Int) {
+  filled = row.cells.filter(cell => not cell.is_blank())
+  (filled.count(cell => not cell.starts_with(" ") or cell.ends_with(" ")), filled.size)
 }
 
 // A row counts towards each size that it may have been meant to have. A tie goes to the earlier row.
