@@ -124,6 +124,11 @@ test "an address may have commas, numbers and line breaks" {
     == "50.00 60.00 70.00 ?@1"
 }
 
+test "a number in the middle of an address isn't an amount" {
+  expect summary("Who,Amount\n\"Acme\nUnit 4, 12\nLeeds\",50\nBo,7") == "50.00 7.00 ?@1"
+  expect summary("No,Who,Amount\n1,\"Acme\n12, High St, Leeds\",50\n2,Bo,7") == "50.00 7.00 ?@1"
+}
+
 test "a spreadsheet's blank rows aren't entries" {
   expect summary("Who,Amount\n,\nAnn,5\n\"\",\"\"\n \u{a0},\nBo,") == "5.00 ?@1 ?@6"
 }
