@@ -28,6 +28,33 @@ test "what a CSV writer wrote is read back" (written: List<List<Exported>>, betw
   expect split(text.lines(), between.separator).map(row => row.cells) == expected
 }
 
+table AddressLine | text: Str {
+  street          | "High St"
+  number          | "12"
+  number_first    | "12| High St"
+  number_last     | "Unit 4| 12"
+  whole           | "Unit 4| 12| High St| Leeds"
+}
+
+// If the address were in the last column, or its first line had separators enough, it would look
+// just like a whole row with a quote left open.
+test "an address that begins with a name is one cell" (
+  addresses: List<List<AddressLine>>,
+  between: Between,
+) {
+  before = each(List<Text>(), ["7"], ["7", "Monday"])
+  var expected = [before + ["Who", "Amount"]].list()
+  for lines in addresses {
+    address = ([Text("Acme")] + lines.map(line => Text(line.text))).join("\n")
+    expected.push(before + [address.replace("|", "{Char(between.separator)}"), "1,200.50"])
+  }
+
+  var writer = csv.Writer.for_programs(between.separator)
+  for cells in expected { writer.write_row(cells) }
+  text = writer.take_text()
+  expect split(text.lines(), between.separator).map(row => row.cells) == expected
+}
+
 // What a person may type beside an amount, with nothing to quote it.
 table Typed | text: Str {
   name      | "Acme"
