@@ -59,7 +59,7 @@ The proofs are of the functions in rules/, for calls that return. That the page 
 - **A spike** is a digit that's over 3 standard deviations and at least 1 percentage point above the law. Up to three values are named as its causes, if each appears at least five times and makes up a tenth of the excess. Other amounts that share their first two digits are called a crowd if they make up half of it.
 - **Credits** count by their size, so (49.00) repeats 49.00.
 - **Unreadable** covers headings, dates, empty cells, a lone dash, unknown currencies, and 1.2E+05, which a spreadsheet has already rounded. Blank lines and blank rows aren't entries.
-- **Quotes** make a cell as they do in CSV, even over several lines. But two quotes that each stand alone in a cell are ditto marks, and a quote isn't taken to run over what looks like another row with a number in it. If quotes do join lines, the page says so.
+- **Quotes** make a cell as they do in CSV, even over several lines. But two quotes that each stand alone in a cell are ditto marks, and a quote isn't taken to run over what looks like another row with a number in it, unless its own line is plainly unfinished. If quotes do join lines, the page says so. An address of several lines can still be split if it has a number beside a separator, and either it's in the last column or its first line has a separator too.
 - **The headings** are the fullest row near the top that has no number for a cell, so a report's titles may come above them.
 - **A row with too many cells** is unreadable, since an unquoted comma may have shifted its columns. Spare cells that are empty are allowed only if most rows have them, or if tabs separate them. Where most rows leave off their last cells, a longer one is unreadable if it has a comma that looks like part of a name or an amount. A shifted row can still be misread if it's no longer than most rows.
 - **A point straight after Rs, kr or Fr** is the currency's, so Rs.50 is fifty, and Rs -.50 is a half.

@@ -111,6 +111,9 @@ test "ditto marks may be in any column, side by side, or on rows with no amount"
 test "a quote that's left open isn't closed by an inch mark on a later row" {
   expect summary("Item,Amount\n\"Acme,10\nBolt,20\nPipe 5\",30") == "10.00 20.00 30.00 ?@1"
   expect summary("Amount;Item\n10;\"Acme\n20;Pipe 5\"") == "10.00 20.00 ?@1"
+  expect summary("Item,Amount,Note\nAcme,10,\"\nBolt,20,\nCole,25,\nPipe 5\",30,")
+    == "10.00 20.00 25.00 30.00 ?@1"
+  expect summary("Item,Amount,Note\n\"Acme,10\nBolt,20\nPipe 5\",30") == "10.00 20.00 30.00 ?@1"
 }
 
 test "a stray quote doesn't shift the columns of other rows" {

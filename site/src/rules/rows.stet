@@ -30,7 +30,7 @@ pub fn split(lines: [Str], separator: Ascii?) -> List<Row> {
     if is_blank(lines[at], separator) {
       at += 1
     } else {
-      row = row_at(lines, at, separator)
+      row = row_at(lines, at, separator, rows.last()?.cells.size else 0)
       at = row.last_line
       rows.push(row)
     }
@@ -50,7 +50,7 @@ fn is_blank(line: Str, separator: Ascii?) -> Bool {
   true
 }
 
-fn row_at(lines: [Str], at: Size, separator: Ascii?) -> Row {
+fn row_at(lines: [Str], at: Size, separator: Ascii?, cells_above: Size) -> Row {
   require at < lines.size
   claim at + 1 == result.line <= result.last_line <= lines.size
   claim if separator is none or not lines[at].has('"') { result.last_line == result.line }
@@ -60,7 +60,7 @@ fn row_at(lines: [Str], at: Size, separator: Ascii?) -> Row {
   while rest is some(text) {
     invariant lines[at].has('"') or (last_line == at + 1 and not (rest else "").has('"'))
 
-    if quoted_cell(text, lines[last_line..], between, cells.size) is some(quoted) {
+    if quoted_cell(text, lines[last_line..], between, cells.size, cells_above) is some(quoted) {
       cells.push(quoted.text)
       last_line += quoted.line_breaks
       rest = quoted.rest
@@ -79,7 +79,13 @@ data Quoted { text: Text, line_breaks: Size, rest: Str? }
 
 // Returns none unless `start` begins with a quoted cell. Any other quote is an ordinary character,
 // so it spoils no more than its own cell.
-fn quoted_cell(start: Str, later_lines: [Str], separator: Ascii, cells_before: Size) -> Quoted? {
+fn quoted_cell(
+  start: Str,
+  later_lines: [Str],
+  separator: Ascii,
+  cells_before: Size,
+  cells_above: Size,
+) -> Quoted? {
   claim if result is some(quoted) { start.has('"') and quoted.line_breaks <= later_lines.size }
 
   if not start.cut(separator).0.trim().starts_with(`"`) { return none }
@@ -102,7 +108,10 @@ fn quoted_cell(start: Str, later_lines: [Str], separator: Ascii, cells_before: S
 
     (gap, rest) = after.cut(separator)
     if not gap.is_blank() or is_between_dittos(text, separator) { return none }
-    if line_breaks > 0 {
+
+    // A line that stops short of the row above, and whose other cells follow the quote, is no row.
+    is_unfinished = not start.has(separator) and cells_before + 1 < cells_above and rest is not none
+    if line_breaks > 0 and not is_unfinished {
       separators_shown = cells_before + after.bytes.count(byte => byte == separator)
       if hides_rows(text, separator, separators_shown) { return none }
     }
