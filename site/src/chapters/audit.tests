@@ -37,6 +37,12 @@ test "a narrow range is explained, and gets no verdict" {
   expect tab.count(css("#audit .spike")) == 0
 }
 
+test "whole euros with points between their thousands aren't taken for a wide range" {
+  tab = open_tab("/")
+  paste(tab, List.filled_by(400, i => (400 + 9 * i).with_commas().replace(",", ".")))
+  expect headline(tab, "audit") == "No verdict: the range is too narrow"
+}
+
 test "a list with no amounts in it says so" {
   tab = open_tab("/")
   paste(tab, ["apples", "pears"])
