@@ -148,7 +148,10 @@ test "a row that's copied by itself is a list" {
   expect summary("12\t0\t7.5") == "12.00 7.50 zero@2"
 }
 
-test "a point is taken for the decimal mark unless a comma reads more" {
+test "a point is the decimal mark unless a comma reads more, or other amounts are whole" {
+  expect summary("kr. 850\nkr. 1.200") == "850.00 1,200.00"
+  expect summary("0\n1.200") == "1.20 zero@1"
+  expect summary("850\n1.200\n3,400") == "850.00 1.20 3,400.00"
   expect summary("1.200\n3.400") == "1.20 3.40"
   expect summary("1.200\n3,4\n5,6\n7.8") == "1,200.00 3.40 5.60 ?@4"
 }

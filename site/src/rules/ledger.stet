@@ -31,9 +31,20 @@ pub fn tally(entries: [Entry], mark: DecimalMark) -> Ledger {
   Ledger { amounts, zeros, unreadable }
 }
 
-// The mark under which more of the entries can be read. A tie goes to the point.
+// The mark under which more of the entries can be read. A tie goes to the point, unless the points
+// are between thousands.
 pub fn likely_mark(entries: [Entry]) -> DecimalMark {
-  if count_readable(entries, :comma) > count_readable(entries, :point) { :comma } else { :point }
+  lead = count_readable(entries, :comma) - count_readable(entries, :point)
+  if lead > 0 or (lead == 0 and has_points_for_thousands(entries)) { :comma } else { :point }
+}
+
+// Beside a whole amount such as 850, it's likelier that 1.200 is whole too than that it has three
+// decimals.
+fn has_points_for_thousands(entries: [Entry]) -> Bool {
+  both = entries.filter_map(entry => (try amount_in(entry, :point), try amount_in(entry, :comma)))
+  both.any(((with_point, with_comma)) => with_point == with_comma)
+    and both.any(((with_point, with_comma)) => with_point < with_comma)
+    and both.all(((with_point, with_comma)) => with_point <= with_comma)
 }
 
 fn count_readable(entries: [Entry], mark: DecimalMark) -> Int {
