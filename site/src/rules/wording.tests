@@ -40,6 +40,13 @@ test "the statistics are given with their limits" {
     == "Mean absolute deviation 0.0155 (close is up to 0.012). Chi-square 51.6 (chance seldom goes past 20.09)."
 }
 
+test "a figure that's just beside its limit isn't rounded onto the wrong side" {
+  mismatch = examine(with_counts([1627, 834, 572, 541, 471, 320, 243, 273, 119]))  // 0.012028
+  expect (statistics(mismatch) else "").starts_with("Mean absolute deviation 0.01203 ")
+  by_chance = examine(with_counts([182, 78, 63, 57, 42, 25, 16, 20, 17]))  // 20.0863
+  expect (statistics(by_chance) else "").contains("Chi-square 20.09 ")
+}
+
 test "no verdict accuses anyone" {
   judged = each(Verdict.all)
   word = each("fraud", "proof", "prove", "fake", "fabricat", "manipulat", "suspicious")
