@@ -47,6 +47,25 @@ test "a figure that's just beside its limit isn't rounded onto the wrong side" {
   expect (statistics(by_chance) else "").contains("Chi-square 20.09 ")
 }
 
+fn figure_after(label: Str, said: Str) -> F64 {
+  (said.cut_text(label).1 else "").cut(' ').0.to_float() else panic("{said} has no {label}")
+}
+
+test "the figures as they're printed lead to the verdict that's given" {
+  // Each list is at a limit. Moving a few amounts from one digit to another takes it to each side.
+  var counts =
+    each([1626, 835, 572, 541, 471, 320, 243, 273, 119], [182, 78, 63, 57, 42, 25, 16, 20, 17])
+  (from, moved) = (each(1..9), each(-1..=1))
+  counts[from] -= moved
+  counts[from - 1] += moved
+  found = examine(with_counts(counts))
+  said = statistics(found) else panic("there should be a verdict")
+  is_far = figure_after("deviation ", said) > figure_after("up to ", said.replace(")", " "))
+  is_unlikely = figure_after("Chi-square ", said) > figure_after("past ", said.replace(")", " "))
+  expect found.verdict
+    == if not is_far { :follows } else if is_unlikely { :differs } else { :within_chance }
+}
+
 test "no verdict accuses anyone" {
   judged = each(Verdict.all)
   word = each("fraud", "proof", "prove", "fake", "fabricat", "manipulat", "suspicious")
