@@ -74,10 +74,22 @@ pub fn statistics(findings: Findings) -> Text? {
   claim (result is none) == findings.verdict.is_withheld()
 
   if findings.verdict.is_withheld() { return none }
-  "Mean absolute deviation {findings.counts.average_gap().to_fixed(4)} "
-    + "(close is up to {verdict.widest_close_gap}). "
-    + "Chi-square {findings.counts.chi_square().to_fixed(1).with_commas()} "
-    + "(chance seldom goes past {verdict.chi_square_limit})."
+  gap = beside_limit(findings.counts.average_gap(), verdict.widest_close_gap, decimals: 4)
+  chi_square = beside_limit(findings.counts.chi_square(), verdict.chi_square_limit, decimals: 1)
+  "Mean absolute deviation {gap} (close is up to {verdict.widest_close_gap}). "
+    + "Chi-square {chi_square.with_commas()} (chance seldom goes past {verdict.chi_square_limit})."
+}
+
+// A figure gets more decimals if rounding would put it on the other side of its limit.
+fn beside_limit(figure: F64, limit: F64, decimals: Int) -> Text {
+  for shown_decimals in decimals..17 {
+    shown = figure.to_fixed(shown_decimals)
+    if shown.to_float() is some(rounded_figure) and (rounded_figure > limit) == (figure > limit) {
+      return shown
+    }
+  }
+
+  "{figure}"
 }
 
 // One of the conditions that amounts have to meet before they get a verdict.
