@@ -15,3 +15,4 @@ pub fn decode(bytes: [u8]) -> Text? {
 expect decode([0xef, 0xbb, 0xbf, '1', '2']) == "12"
 expect decode([0xa3, '5', '\n', '7', 0xa0, 0x80]) == "£5\n7\u{a0}€"
 expect decode(['P', 'K', 3, 4, 0, 0]) is none
+expect decode(['1', 0x92, '2', '0', '0', '\n', 0x96, '5']) == "1’200\n–5"
