@@ -1,12 +1,15 @@
+// What Windows-1252 has from 0x80 to 0x9f. Its other bytes are the characters with those numbers.
+const unlike_latin1 = "€\u{81}‚ƒ„…†‡ˆ‰Š‹Œ\u{8d}Ž\u{8f}\u{90}‘’“”•–—˜™š›œ\u{9d}žŸ".char_list()
+
 // Returns a file's text, or none if it's a workbook or something else that isn't text.
 pub fn decode(bytes: [u8]) -> Text? {
   if bytes.has(0) { return none }
   if bytes.utf8() is some(text) { return text.trim_prefix("\u{feff}") }
 
-  // Excel's plain CSV is Windows-1252, which has its pound, yen and euro signs in these places.
+  // Excel's plain CSV is Windows-1252.
   var text = ""
   for byte in bytes {
-    text.push_char(if byte == 0x80 { '€' } else { Char(byte) })
+    text.push_char(if byte is 0x80..=0x9f { unlike_latin1[byte - 0x80] } else { Char(byte) })
   }
 
   text
