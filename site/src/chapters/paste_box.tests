@@ -45,6 +45,26 @@ test "the reader's list can be got back after an example or Clear has replaced i
   expect tab.value("Your amounts") == "12\n34"
 }
 
+test "a late Undo doesn't take away for good what was pasted since" {
+  tab = open_tab("/")
+  paste(tab, ["12", "34"])
+  tab.click("Clear")
+  paste(tab, ["56", "78"])
+  tab.click("Undo")
+  expect tab.value("Your amounts") == "12\n34" and tab.is_visible("Undo")
+  tab.click("Undo")
+  expect tab.value("Your amounts") == "56\n78"
+}
+
+test "Undo brings back the column that was chosen" {
+  tab = open_tab("/")
+  paste(tab, ["Net\tTotal", "8\t9", "2\t3"])
+  tab.type("Column", "Net")
+  tab.click("Clear")
+  tab.click("Undo")
+  expect tab.texts(css(".preview .written")) == ["8.00", "2.00"]
+}
+
 test "pasted amounts aren't saved" {
   tab = open_tab("/")
   paste(tab, ["12", "34"])
