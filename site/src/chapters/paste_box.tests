@@ -1,4 +1,4 @@
-import test_tabs { css, open_tab }
+import test_tabs { BrowserTab, css, open_tab }
 import ../pages { paste, tally }
 
 with test_tabs
@@ -63,6 +63,43 @@ test "Undo brings back the column that was chosen" {
   tab.click("Clear")
   tab.click("Undo")
   expect tab.texts(css(".preview .written")) == ["8.00", "2.00"]
+}
+
+// Pastes a list, and overrules every guess about it.
+fn do_some_work(tab: BrowserTab) {
+  paste(tab, ["Net;Total;Note", "8.400;9.100;a\tb", "2.000;3.000;c\td", "2.000;3.000;e\tf"])
+  tab.type("Layout", "Columns, by semicolons")
+  tab.type("Column", "Net")
+  tab.type("Written as", "1.234,56")
+  tab.click("Leave out 2,000.00")
+}
+
+type Replacement = clear | example | file | earlier_undo
+
+test "whatever replaces the reader's work, Undo brings all of it back" {
+  replacement = each(Replacement.all)
+  tab = open_tab("/")
+  if replacement == :earlier_undo {
+    paste(tab, ["12"])
+    tab.click("Clear")
+  }
+
+  do_some_work(tab)
+  before = tab.texts(css("#audit"))
+  match replacement {
+    :clear => tab.click("Clear")
+    :example => tab.click("A month of petty cash")
+    :file => {
+      tab.add_file("q4.csv", "text/csv", "5\n6".bytes)
+      tab.drop_files("Your amounts", ["q4.csv"])
+    }
+    :earlier_undo => tab.click("Undo")
+  }
+
+  expect tab.texts(css("#audit")) != before
+  tab.click("Undo")
+  expect tally(tab) == "Tested 1, Zeros 0, Unreadable 1, Set aside 2"
+  expect tab.texts(css("#audit")) == before
 }
 
 test "pasted amounts aren't saved" {
