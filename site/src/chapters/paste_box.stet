@@ -8,27 +8,30 @@ import ../rules/file_text
 import ../rules/grid { Layout }
 import ../rules/notation { DecimalMark }
 import ../rules/wording
-import ./pasted
+import ./pasted { Work }
 
 const largest_file = 5_000_000
 
 var file_problem: Text? = none
 
 // A browser's own Undo doesn't cover text that the page replaces.
-action load(text: Text) {
+action load(work: Work) {
   overlap if running
 
-  before = copy pasted.text
-  pasted.replace_text(text)
+  before = pasted.replace_work(work)
   @file_problem = none
-  if before.is_blank() or Example.all.any(example => example.pasted() == before) { return }
-  notice = if text.is_empty() {
+  if before.text.is_blank() or Example.all.any(example => example.pasted() == before.text) {
+    return
+  }
+
+  notice = if work.text.is_empty() {
     "Your amounts were cleared."
   } else {
     "Your amounts were replaced."
   }
 
-  if await toasts.show_with_button(notice, "Undo") { pasted.replace_text(before) }
+  // She may have pasted something else by then, so this can be undone too.
+  if await toasts.show_with_button(notice, "Undo") { load(before) }
 }
 
 action open_file(files: List<File>) {
@@ -41,7 +44,7 @@ action open_file(files: List<File>) {
   }
 
   if await Files.read_bytes(file) is some(bytes) and file_text.decode(bytes) is some(text) {
-    load(text)
+    load(Work { text })
   } else {
     @file_problem = "That file isn't plain text. Save it as CSV, or copy its cells and paste them."
   }
@@ -77,7 +80,11 @@ pub view PasteBox() {
       >
         <Icon name={icons.file_up}/> "Open a CSV file"
       </uploads.FileButton>
-      <button class="small ghost" disabled={pasted.text.is_empty()} on.click={load("")}>
+      <button
+        class="small ghost"
+        disabled={pasted.text.is_empty()}
+        on.click={load(Work { text: "" })}
+      >
         "Clear"
       </button>
     </div>
@@ -85,7 +92,9 @@ pub view PasteBox() {
     <div class="row examples" role="group" aria-label="Made-up examples">
       <span class="muted">"Or try a made-up list:"</span>
       for example in Example.all {
-        <button class="small" on.click={load(example.pasted())}>{example.label}</button>
+        <button class="small" on.click={load(Work { text: example.pasted() })}>
+          {example.label}
+        </button>
       }
     </div>
     if not pasted.entries.is_empty() { <ReadingChoices/> }

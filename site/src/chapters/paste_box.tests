@@ -1,4 +1,4 @@
-import test_tabs { BrowserTab, css, open_tab }
+import test_tabs { BrowserTab, css, open_tab, wait }
 import ../pages { paste, tally }
 
 with test_tabs
@@ -72,13 +72,16 @@ fn do_some_work(tab: BrowserTab) {
   tab.type("Column", "Net")
   tab.type("Written as", "1.234,56")
   tab.click("Leave out 2,000.00")
+  wait(1s)  // The wheel's labels glide into place.
 }
 
 type Replacement = clear | example | file | earlier_undo
 
 test "whatever replaces the reader's work, Undo brings all of it back" {
+  set_time_limit(120s)
   replacement = each(Replacement.all)
   tab = open_tab("/")
+  tab.set_frame_rate(4)
   if replacement == :earlier_undo {
     paste(tab, ["12"])
     tab.click("Clear")

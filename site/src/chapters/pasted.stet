@@ -9,30 +9,37 @@ import ../rules/selection
 
 pub var text = ""
 
-// Each of these is guessed until the reader chooses.
-var chosen_layout: Layout? = none
-var chosen_column: Size? = none
-var chosen_mark: DecimalMark? = none
+// The first three are guessed until the reader chooses.
+pub type Choices {
+  layout: Layout? = none,
+  column: Size? = none,
+  mark: DecimalMark? = none,
+  aside: List<Amount> = [],
+}
 
-var chosen_aside = List<Amount>()
+var chosen = Choices {}
+
+// All that the reader has put in, which is what Undo has to bring back.
+pub data Work { text: Text, choices: Choices = Choices {} }
 
 live tidy_text = grid.tidy(@text)
-pub live layout = @chosen_layout else grid.likely_layout(@tidy_text)
+pub live layout = @chosen.layout else grid.likely_layout(@tidy_text)
 live cells = grid.split(@tidy_text, @layout)
 pub live column_names = @cells.names()
 pub live long_rows = @cells.long_rows()
 
-pub live column: Size = if @chosen_column is some(chosen) and chosen < @cells.width() {
-  chosen
+pub live column: Size = if @chosen.column is some(index) and index < @cells.width() {
+  index
 } else {
   @cells.likely_column()
 }
 
 pub live entries = @cells.entries(@column)
-pub live mark = @chosen_mark else ledger.likely_mark(@entries)
+live likely_mark = ledger.likely_mark(@entries)
+pub live mark = @chosen.mark else @likely_mark
 pub live tally = ledger.tally(@entries, @mark)
 pub live all_repeats = repeats.find(@tally.amounts)
-pub live selected = selection.select(@tally.amounts, @all_repeats, @chosen_aside)
+pub live selected = selection.select(@tally.amounts, @all_repeats, @chosen.aside)
 pub live found = findings.examine(@selected.tested)
 
 pub fn edit_text(text: Str) {
@@ -40,31 +47,26 @@ pub fn edit_text(text: Str) {
   if text.is_blank() { forget_choices() }
 }
 
-pub fn replace_text(text: Str) {
-  @text = text
-  forget_choices()
+// Returns what was there before.
+pub fn replace_work(work: Work) -> Work {
+  Work { text: replace(edit @text, work.text), choices: replace(edit @chosen, work.choices) }
 }
 
 // What was chosen for one list would silently misread the next.
-pub fn forget_choices() {
-  @chosen_layout = none
-  @chosen_column = none
-  @chosen_mark = none
-  put_all_back()
-}
+pub fn forget_choices() { @chosen = Choices {} }
 
 pub fn choose_layout(layout: Layout) {
-  @chosen_layout = layout
-  @chosen_column = none
+  @chosen.layout = layout
+  @chosen.column = none
 }
 
-pub fn choose_column(column: Size) { @chosen_column = column }
+pub fn choose_column(column: Size) { @chosen.column = column }
 
-pub fn choose_mark(mark: DecimalMark) { @chosen_mark = mark }
+pub fn choose_mark(mark: DecimalMark) { @chosen.mark = mark }
 
 pub fn put_aside(amount: Amount, is_aside: Bool) {
-  @chosen_aside.retain(other => other != amount)
-  if is_aside { @chosen_aside.push(amount) }
+  @chosen.aside.retain(other => other != amount)
+  if is_aside { @chosen.aside.push(amount) }
 }
 
-pub fn put_all_back() { @chosen_aside = [] }
+pub fn put_all_back() { @chosen.aside = [] }
