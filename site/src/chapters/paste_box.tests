@@ -125,6 +125,22 @@ test "a paste over the old list is read afresh" {
   expect tab.texts(css(".preview .written")) == ["12.50", "7.25"]
 }
 
+test "pasting more rows doesn't change the column that was chosen" {
+  tab = open_tab("/")
+  paste(tab, ["Net\tTotal", "8\t9", "2\t3"])
+  tab.type("Column", "Net")
+  tab.paste("Your amounts", "\n4\t5")
+  expect tab.texts(css(".preview .written")) == ["8.00", "2.00", "4.00"]
+}
+
+test "a list that's typed over the old one is read afresh" {
+  tab = open_tab("/")
+  paste(tab, ["1.200", "3.400"])
+  tab.type("Written as", "1.234,56")
+  tab.type("Your amounts", "2.50\n7.25")
+  expect tab.texts(css(".preview .written")) == ["2.50", "7.25"]
+}
+
 test "rows with ditto marks are all counted" {
   tab = open_tab("/")
   paste(tab, [
