@@ -141,6 +141,33 @@ test "a list that's typed over the old one is read afresh" {
   expect tab.texts(css(".preview .written")) == ["2.50", "7.25"]
 }
 
+// What an edit makes of the text. The "#" stands for the rows of do_some_work, with their headings.
+table Edit   | text: Str                        | is_same_list: Bool {
+  rows_after | "#\n5.000;6.000;g"               | true
+  many_after | "#\n5.000;6.000;g\n*"            | true
+  title      | "December\n#"                    | true
+  new_list   | "12.50\n7.25"                    | false
+  new_month  | "Net;Total;Note\n5.000;6.000;g*" | false
+}
+
+test "choices last for as long as their list does, whether it's typed or pasted" {
+  (change, is_pasted) = (each(Edit.all), each(true, false))
+  tab = open_tab("/")
+  tab.set_frame_rate(4)
+  do_some_work(tab)
+  text = change.text.replace("#", tab.value("Your amounts")).replace("*", "\n7.000;8;h".repeat(40))
+  if is_pasted {
+    tab.press_in("Your amounts", "ctrl+a")
+    tab.paste("Your amounts", text)
+  } else {
+    tab.type("Your amounts", text)
+  }
+
+  expect tab.value("Your amounts") == text
+  expect (tab.value("Written as") == "comma") == change.is_same_list
+  expect tally(tab).ends_with("Set aside 2") == change.is_same_list
+}
+
 test "rows with ditto marks are all counted" {
   tab = open_tab("/")
   paste(tab, [
