@@ -64,6 +64,7 @@ The proofs are of the functions in rules/, for calls that return. That the page 
 - **A row with too many cells** is unreadable, since an unquoted comma may have shifted its columns. Spare cells that are empty are allowed only if most rows have them, or if tabs separate them. Where most rows leave off their last cells, a longer one is unreadable if it has a comma that looks like part of a name or an amount. A shifted row can still be misread if it's no longer than most rows.
 - **A point straight after Rs, kr or Fr** is the currency's, so Rs.50 is fifty, and Rs -.50 is a half.
 - **The layout, the column and the decimal mark are guessed.** The page shows its guesses and how the first amounts were read, and each guess can be changed. Where both marks read as many entries, 1.200 is twelve hundred if the list has whole amounts such as 850, and otherwise it's 1.20.
+- **Choices last as long as their list.** The layout, the column, the mark and what's set aside outlast any edit or paste that keeps most of the text, and Undo brings them back with it.
 - **The monthly fee** can be billed by itself, or added to every invoice. The two break the pattern in different ways.
 
 ## Stet's parts

@@ -67,7 +67,6 @@ pub view PasteBox() {
         on.paste={
           // Excel copies a picture of the cells too, which the drop zone would take for a file.
           event.stop_propagation()
-          pasted.forget_choices()
         }
       ></textarea>
     </label>

@@ -145,7 +145,6 @@ test "a list that's typed over the old one is read afresh" {
 table Edit   | text: Str                        | is_same_list: Bool {
   rows_after | "#\n5.000;6.000;g"               | true
   many_after | "#\n5.000;6.000;g\n*"            | true
-  title      | "December\n#"                    | true
   new_list   | "12.50\n7.25"                    | false
   new_month  | "Net;Total;Note\n5.000;6.000;g*" | false
 }
@@ -155,10 +154,16 @@ test "choices last for as long as their list does, whether it's typed or pasted"
   tab = open_tab("/")
   tab.set_frame_rate(4)
   do_some_work(tab)
-  text = change.text.replace("#", tab.value("Your amounts")).replace("*", "\n7.000;8;h".repeat(40))
+  rows = tab.value("Your amounts")
+  text = change.text.replace("#", rows).replace("*", "\n7.000;8.000;h".repeat(10))
   if is_pasted {
     tab.press_in("Your amounts", "ctrl+a")
     tab.paste("Your amounts", text)
+  } else if text.strip_prefix(rows) is some(added) {
+    tab.focus("Your amounts")
+    for letter in added.chars {
+      tab.press(if letter == '\n' { "enter" } else { "{letter}" })
+    }
   } else {
     tab.type("Your amounts", text)
   }

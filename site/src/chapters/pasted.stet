@@ -1,5 +1,6 @@
 // The reader's own amounts, and all that follows from them. They're never saved or sent.
 import ../rules/amount { Amount }
+import ../rules/edits
 import ../rules/findings
 import ../rules/grid { Layout }
 import ../rules/ledger
@@ -43,17 +44,15 @@ pub live selected = selection.select(@tally.amounts, @all_repeats, @chosen.aside
 pub live found = findings.examine(@selected.tested)
 
 pub fn edit_text(text: Str) {
+  // What was chosen for one list would silently misread the next.
+  if not edits.is_same_list(@text, text) { @chosen = Choices {} }
   @text = text
-  if text.is_blank() { forget_choices() }
 }
 
 // Returns what was there before.
 pub fn replace_work(work: Work) -> Work {
   Work { text: replace(edit @text, work.text), choices: replace(edit @chosen, work.choices) }
 }
-
-// What was chosen for one list would silently misread the next.
-pub fn forget_choices() { @chosen = Choices {} }
 
 pub fn choose_layout(layout: Layout) {
   @chosen.layout = layout
