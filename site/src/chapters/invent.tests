@@ -54,6 +54,22 @@ test "amounts can be removed, and outlast a reload" {
   expect bars(tab) == "0 0 0 0 0 0 0 0 0"
 }
 
+test "an amount that's typed but not yet added is kept when the rest are filled in" {
+  tab = open_tab("/")
+  tab.type("Amount 1 of 20", "111")
+  tab.click("Fill in the rest for me")
+  expect tab.texts(css("#invent .written")).first() == "111.00"
+}
+
+test "the invented amounts can be got back after Start again" {
+  tab = open_tab("/")
+  for text in ["10", "20"] { invent(tab, text) }
+  tab.click("Start again")
+  expect tab.is_visible("Undo")
+  tab.click("Undo")
+  expect tab.texts(css("#invent .written")) == ["10.00", "20.00"]
+}
+
 test "two tabs add to the same twenty" {
   (first, second) = (open_tab("/"), open_tab("/"))
   invent(first, "10")
