@@ -70,6 +70,22 @@ test "the invented amounts can be got back after Start again" {
   expect tab.texts(css("#invent .written")) == ["10.00", "20.00"]
 }
 
+test "whatever is invented after Start again, neither it nor the earlier amounts are lost" {
+  button = each("Add", "Fill in the rest for me", "Borrow twenty invented amounts")
+  tab = open_tab("/")
+  invent(tab, "10")
+  tab.click("Start again")
+  later_tab = if each(false, true) { open_tab("/") } else { tab }
+  later_tab.type("Amount 1 of 20", "111")
+  later_tab.click(button)
+  later = tab.texts(css("#invent .written"))
+  expect later.first() == "111.00" and tab.is_visible("Undo")
+  tab.click("Undo")
+  expect tab.texts(css("#invent .written")) == ["10.00"]
+  tab.click("Undo")
+  expect tab.texts(css("#invent .written")) == later
+}
+
 test "two tabs add to the same twenty" {
   (first, second) = (open_tab("/"), open_tab("/"))
   invent(first, "10")
