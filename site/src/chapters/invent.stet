@@ -2,6 +2,7 @@
 import icons { Icon }
 import json { Json }
 import storage
+import widgets/toasts
 import ../parts/chapter { Chapter }
 import ../parts/digit_chart { DigitChart }
 import ../parts/written { Written }
@@ -43,7 +44,19 @@ fn remove(index: Int) {
   keep(rest)
 }
 
+// She may have invented more by the time that she presses Undo, so that can be undone too.
+action start_over(amounts: List<Amount>) {
+  overlap if running
+
+  before = copy @amounts
+  keep(amounts)
+  if before.is_empty() { return }
+  notice = "Your invented amounts were {if amounts.is_empty() { "cleared" } else { "replaced" }}."
+  if await toasts.show_with_button(notice, "Undo") { start_over(before) }
+}
+
 pub fn fill_up() {
+  add_draft()
   keep(invented.filled_up(@amounts))
   @draft = ""
 }
@@ -62,7 +75,7 @@ pub view Invent() {
           <button class="small" disabled={@is_complete} on.click={fill_up()}>
             "Fill in the rest for me"
           </button>
-          <button class="small ghost" disabled={@amounts.is_empty()} on.click={keep([])}>
+          <button class="small ghost" disabled={@amounts.is_empty()} on.click={start_over([])}>
             "Start again"
           </button>
         </div>
