@@ -17,6 +17,17 @@ It has no server. The invented twenty are kept in the browser, and pasted amount
 
 In site/src, rules/ has the plain functions and their claims, chapters/ has the state and the views, and parts/ has the wheel, the chart and other shared views.
 
+## Open questions for the owner
+
+- **Should the page warn when a paste can be read two ways?** Today it picks one, and shows only its guesses and the first three amounts.
+  - Under Who,Amount,Note, `Ann,1,200.50` is read as 1.00 if other rows of three cells are the usual ones.
+  - `50,"Acme⏎12, High St"` is read as two rows, 50 and 12.
+  - With no headings, `2,300.00` is one amount, even if the 2 was a row number.
+  - Of columns headed Amount and VAT amount, the later is guessed. The copied note doesn't name the column.
+- **Should more notations be read?** `50.-`, `50,-` and Excel's `$ -` for zero are unreadable. `50¢` is read as 50.00, a reference such as `R-1042` as rand, and $50 repeats €50. A row of totals counts as an amount.
+- **Should a spike be traced to many small repeats together?** Twelve prices that appear 20 times each get "No single repeated value explains it", though the table lists them.
+- **Should the thousand invoices grow in fractions of a cent?** They're rounded, so from a start under about 0.50 they don't spread evenly, as chapter 3 says they will. From 0.01, 82% end up beginning with 1.
+
 ## The rules that it keeps
 
 The proofs are of the functions in rules/, for calls that return. That the page shows their answers is only tested.
@@ -27,14 +38,14 @@ The proofs are of the functions in rules/, for calls that return. That the page 
 
 **Zeros and unreadable entries are counted separately, and no row vanishes.**
 - Proved: tidying a paste's line endings keeps its digits. In any layout, each line that has a digit then begins one entry, or else quotes join it to an earlier line and it's in the list of joined lines, which the page points out. Every entry is counted once, as an amount, a zero or unreadable. An entry that's counted as a zero has a 0 in it, and no other digit.
-- Only tested: where a row's cells begin and end, which quotes join lines, which cell becomes the entry, that lines without digits are counted too, and the guesses at the layout, the column and the mark.
+- Only tested: where a row's cells begin and end, which quotes join lines, which rows were split at an unquoted comma, which cell becomes the entry, that lines without digits are counted too, and the guesses at the layout, the headings, the column and the mark.
 
 **There's no verdict on too few amounts, or on too narrow a range.**
 - Proved: a list is called too short exactly when it has under 300 amounts. There's no verdict if 95% of the amounts span less than a factor of 100. The range is no objection if more than 5% of them are at least 100 times another group of more than 5%. There's a verdict exactly when both of the page's checks are met. Without one, there are no spikes and no statistics.
 
 **A suitable list gets the verdict that its figures call for.**
 - Proved: it's close exactly when its mean absolute deviation is at most 0.012, and a mismatch exactly when that's over 0.012 and its chi-square is over 20.09. The law's shares match the published ones to five decimals. A list whose digits are all within 1 percentage point of those is never a mismatch, and one with a digit that's 11 points out is never close.
-- Only tested: the formulas for the two figures, against a plain model and with lists on each side of both limits.
+- Only tested: the formulas for the two figures, against a plain model and with lists on each side of both limits, and that they're printed on the right side of those.
 
 **A mismatch is never called proof of fraud.**
 - Proved: the advice on a mismatch begins "A mismatch is not proof of fraud", and no verdict's headline or advice has the word "fraud" apart from that.
@@ -65,6 +76,7 @@ The proofs are of the functions in rules/, for calls that return. That the page 
 - **A point straight after Rs, kr or Fr** is the currency's, so Rs.50 is fifty, and Rs -.50 is a half.
 - **The layout, the column and the decimal mark are guessed.** The page shows its guesses and how the first amounts were read, and each guess can be changed. Where both marks read as many entries, 1.200 is twelve hundred if the list has whole amounts such as 850, and otherwise it's 1.20.
 - **Choices last as long as their list.** The layout, the column, the mark and what's set aside outlast any edit or paste that keeps most of the text, and Undo brings them back with it.
+- **Undo** is offered for ten seconds when a button replaces the reader's own list or clears her invented amounts. If it replaces newer ones, that can be undone too.
 - **The monthly fee** can be billed by itself, or added to every invoice. The two break the pattern in different ways.
 
 ## Stet's parts
