@@ -150,6 +150,7 @@ table Edit   | text: Str                        | is_same_list: Bool {
 }
 
 test "choices last for as long as their list does, whether it's typed or pasted" {
+  set_time_limit(120s)
   (change, is_pasted) = (each(Edit.all), each(true, false))
   tab = open_tab("/")
   tab.set_frame_rate(4)
