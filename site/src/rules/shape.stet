@@ -16,7 +16,10 @@ pub type Shape {
 const top_size = 20
 
 pub fn measure(sample: [Row], separator: Ascii?) -> Shape {
-  if sample.is_empty() { return Shape { headings: [], width: 1, usual_size: 1, separator } }
+  if sample.is_empty() {
+    return Shape { headings: [], width: 1, usual_size: 1, separator }
+  }
+
   at = find_headings(sample.first_items(top_size))
   headings = at.map(index => copy sample[index].cells) else List<Text>()
   usual_size = usual_size_of(sample[(at else 0)..], separator)
@@ -46,7 +49,8 @@ fn fullness(row: Row) -> (Int, Int) {
   (filled.count(cell => not cell.starts_with(" ") or cell.ends_with(" ")), filled.size)
 }
 
-// A row counts towards each size that it may have been meant to have. A tie goes to the earlier row.
+// A row counts towards each size that it may have been meant to have. A tie goes to the earlier
+// row.
 fn usual_size_of(sample: [Row], separator: Ascii?) -> Size {
   sizes = sample.map(row => row.cells.size)
   meant = sample.map(row => (row.cells.size - count_doubtful(row, separator), row.cells.size))
