@@ -17,17 +17,6 @@ It has no server. The invented twenty are kept in the browser, and pasted amount
 
 In site/src, rules/ has the plain functions and their claims, chapters/ has the state and the views, and parts/ has the wheel, the chart and other shared views.
 
-## Open questions for the owner
-
-- **Should the page warn when a paste can be read two ways?** Today it picks one, and shows only its guesses and the first three amounts.
-  - Under Who,Amount,Note, `Ann,1,200.50` is read as 1.00 if other rows of three cells are the usual ones.
-  - `50,"Acme⏎12, High St"` is read as two rows, 50 and 12.
-  - With no headings, `2,300.00` is one amount, even if the 2 was a row number.
-  - Of columns headed Amount and VAT amount, the later is guessed. The copied note doesn't name the column.
-- **Should more notations be read?** `50.-`, `50,-` and Excel's `$ -` for zero are unreadable. `50¢` is read as 50.00, a reference such as `R-1042` as rand, and $50 repeats €50. A row of totals counts as an amount.
-- **Should a spike be traced to many small repeats together?** Twelve prices that appear 20 times each get "No single repeated value explains it", though the table lists them.
-- **Should the thousand invoices grow in fractions of a cent?** They're rounded, so from a start under about 0.50 they don't spread evenly, as chapter 3 says they will. From 0.01, 82% end up beginning with 1.
-
 ## The rules that it keeps
 
 The proofs are of the functions in rules/, for calls that return. That the page shows their answers is only tested.
@@ -77,7 +66,20 @@ The proofs are of the functions in rules/, for calls that return. That the page 
 - **The layout, the column and the decimal mark are guessed.** The page shows its guesses and how the first amounts were read, and each guess can be changed. Where both marks read as many entries, 1.200 is twelve hundred if the list has whole amounts such as 850, and otherwise it's 1.20.
 - **Choices last as long as their list.** The layout, the column, the mark and what's set aside outlast any edit or paste that keeps most of the text, and Undo brings them back with it.
 - **Undo** is offered for ten seconds when a button replaces the reader's own list or clears her invented amounts. If it replaces newer ones, that can be undone too.
+- **The copied note says how the paste was read.** Above its counts it gives the layout, the decimal mark and, if there are several columns, the tested one's name and place. If quotes joined lines, it says so as the page does.
+- **Invoices grow in whole cents.** When the thousand start on the reader's amounts and any is under 0.50, chapter 3 says that rounding can keep such tiny invoices from spreading evenly.
 - **The monthly fee** can be billed by itself, or added to every invoice. The two break the pattern in different ways.
+
+## Limits
+
+The page gives no warning of these.
+
+- Under Who,Amount,Note, `Ann,1,200.50` is read as 1.00 if rows of three cells are the usual ones.
+- With no headings, `2,300.00` is one amount, even if the 2 was a row number.
+- Excel's `$ -` is unreadable, and not a zero.
+- A reference such as `R-1042` is read as rand.
+- Currencies aren't told apart, so $50 repeats €50.
+- A row of totals counts as an amount.
 
 ## Stet's parts
 
