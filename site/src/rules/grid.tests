@@ -132,6 +132,24 @@ test "a number in the middle of an address isn't an amount" {
   expect summary("No,Who,Amount\n1,\"Acme\n12, High St, Leeds\",50\n2,Bo,7") == "50.00 7.00 ?@1"
 }
 
+test "the numbers in a well-formed CSV file's memos aren't amounts" {
+  expect summary("Amount,Memo\n10.00,Goods\n20.00,\"Pays invoices\n1041\n1042, 1043\"\n50.00,Goods")
+    == "10.00 20.00 50.00 ?@1"
+  expect summary("Amount,Address\n10.00,Leeds\n50.00,\"Acme\n12, High St\"\n30.00,York")
+    == "10.00 50.00 30.00 ?@1"
+}
+
+test "a quoted comma doesn't lose its row's amount" {
+  supplier = each(`","`, `", Leeds,"`)
+  expect summary("Supplier,Amount\nAcme,10.00\n{supplier},20.00\nCole,50.00")
+    == "10.00 20.00 50.00 ?@1"
+}
+
+test "a CSV file's memos don't decide its layout" {
+  memo = each("\"Pays\n1041\n1042\n1043\"", "Pays;1041", "Pays\t1041")
+  expect summary("Amount,Memo\n10.00,{memo}\n20.00,{memo}") == "10.00 20.00 ?@1"
+}
+
 test "a spreadsheet's blank rows aren't entries" {
   expect summary("Who,Amount\n,\nAnn,5\n\"\",\"\"\n \u{a0},\nBo,") == "5.00 ?@1 ?@6"
 }
