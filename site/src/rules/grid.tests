@@ -1,3 +1,4 @@
+import csv
 import ./amount { Amount }
 import ./reading { amount_of }
 
@@ -272,8 +273,46 @@ test "columns are named by their headings, if they have them" {
 
 type Piece = comma | semicolon | tab | quote | newline | space | digit | zero | letter
 
+fn spelled(pieces: [Piece]) -> Text {
+  pieces.map(piece => Text(",;\t\"\n 70a"[Int(piece)..Int(piece) + 1])).join("")
+}
+
 test "no paste makes it panic, and a list has an entry for each line" (pieces: List<Piece>) {
-  text = pieces.map(piece => Text(",;\t\"\n 70a"[Int(piece)..Int(piece) + 1])).join("")
+  text = spelled(pieces)
   _ = summary(text)
   expect split(text, :list).entries(0).size == text.lines().count(line => not line.is_blank())
+}
+
+// Any text at all, unless its two quotes would stand alone on different lines, as ditto marks do.
+fn free_text(pieces: [Piece], separator: Ascii) -> Text {
+  text = spelled(pieces)
+  first = text.cut('\n').0.cut(separator).0
+  last = text.replace("{Char(separator)}", "\n").cut_last('\n').1 else ""
+  is_dittos = text.has('\n') and text.has(separator) and first.is_blank() and last.is_blank()
+  if is_dittos { "{text}a" } else { text }
+}
+
+data ExportedRow { who: List<Piece>, dollars: u16, memo: List<Piece> }
+
+test "an export gives each row's own amount once, whatever its other cells hold" (
+  first: ExportedRow,
+  later: List<ExportedRow>,
+  has_title: Bool,
+) {
+  separator: csv.Separator = each(',', ';')
+  place = each(0..=2)
+  var writer = csv.Writer.for_programs(separator), expected = ""
+  var headings: List<Text> = ["Who", "Memo"]
+  headings.insert(place, "Amount")
+  if has_title { writer.write_row(["Purchases"]) }
+  writer.write_row(headings)
+  for row in [first] + later {
+    amount = "{Int(row.dollars).with_commas()}.25"
+    var cells: List<Text> = [free_text(row.who, separator), free_text(row.memo, separator)]
+    cells.insert(place, amount)
+    writer.write_row(cells)
+    expected.add("{amount} ")
+  }
+
+  expect summary(writer.take_text()) == expected + if has_title { "?@1 ?@2" } else { "?@1" }
 }
