@@ -29,6 +29,9 @@ The proofs are of the functions in rules/, for calls that return. That the page 
 - Proved: tidying a paste's line endings keeps its digits. In any layout, each line that has a digit then begins one entry, or else quotes join it to an earlier line and it's in the list of joined lines, which the page points out. Every entry is counted once, as an amount, a zero or unreadable. An entry that's counted as a zero has a 0 in it, and no other digit.
 - Only tested: where a row's cells begin and end, which quotes join lines, which rows were split at an unquoted comma, which cell becomes the entry, that lines without digits are counted too, and the guesses at the layout, the headings, the column and the mark.
 
+**A well-formed CSV export with headings gives each row's own amount once,** whatever its other cells hold, ditto marks apart.
+- Only tested, on exports whose other cells are drawn from separators, quotes, line breaks, digits and letters.
+
 **There's no verdict on too few amounts, or on too narrow a range.**
 - Proved: a list is called too short exactly when it has under 300 amounts. There's no verdict if 95% of the amounts span less than a factor of 100. The range is no objection if more than 5% of them are at least 100 times another group of more than 5%. There's a verdict exactly when both of the page's checks are met. Without one, there are no spikes and no statistics.
 
@@ -59,7 +62,9 @@ The proofs are of the functions in rules/, for calls that return. That the page 
 - **A spike** is a digit that's over 3 standard deviations and at least 1 percentage point above the law. Up to three values are named as its causes, if each appears at least five times and makes up a tenth of the excess. Other amounts that share their first two digits are called a crowd if they make up half of it.
 - **Credits** count by their size, so (49.00) repeats 49.00.
 - **Unreadable** covers headings, dates, empty cells, a lone dash, unknown currencies, and 1.2E+05, which a spreadsheet has already rounded. Blank lines and blank rows aren't entries.
-- **Quotes** make a cell as they do in CSV, even over several lines. But two quotes that each stand alone in a cell are ditto marks, and a quote isn't taken to run over what looks like another row with a number in it, unless its own line is plainly unfinished. If quotes do join lines, the page says so. An address of several lines can still be split if it has a number beside a separator, and either it's in the last column or its first line has a separator too.
+- **Well-formed CSV is read as CSV.** That's text with commas or semicolons that has headings, and as many cells in every later row that isn't blank. The exception is two quotes that stand alone in cells on different lines, which are ditto marks.
+- **In any other text,** quotes make a cell too, even over several lines. But any two that each stand alone in a cell are ditto marks, and a quote isn't taken to run over what looks like another row with a number in it, unless its own line is plainly unfinished. Whenever quotes join lines, the page says so.
+- **Another layout can pass for CSV by chance,** as `Nr;Betrag, EUR⏎1;12,50` and `Betrag, EUR⏎12,50` do at their commas. So where nothing is quoted, the guess stays with the layout of most lines if that finds amounts, and either it fits the headings or a title too, or the headings have a comma and then a space.
 - **The headings** are the fullest row near the top that has no number for a cell, so a report's titles may come above them.
 - **A row with too many cells** is unreadable, since an unquoted comma may have shifted its columns. Spare cells that are empty are allowed only if most rows have them, or if tabs separate them. Where most rows leave off their last cells, a longer one is unreadable if it has a comma that looks like part of a name or an amount. A shifted row can still be misread if it's no longer than most rows.
 - **A point straight after Rs, kr or Fr** is the currency's, so Rs.50 is fifty, and Rs -.50 is a half.
@@ -72,7 +77,11 @@ The proofs are of the functions in rules/, for calls that return. That the page 
 
 ## Limits
 
-The page gives no warning of these.
+- Two stray quotes that happen to make well-formed CSV join the lines between them. `Item,Amount⏎"Acme,10⏎Bolt,20⏎Pipe 5",30` tests 30.00 alone, and the page says that lines 2 to 4 count as one entry.
+
+The page gives no warning of the rest.
+
+- A cell such as `"⏎1041, 1042⏎"` is taken for ditto marks. In text that isn't well-formed CSV, an address of several lines can be split too, if it has a number beside a separator.
 
 - Under Who,Amount,Note, `Ann,1,200.50` is read as 1.00 if rows of three cells are the usual ones.
 - With no headings, `2,300.00` is one amount, even if the 2 was a row number.
@@ -83,4 +92,4 @@ The page gives no warning of these.
 
 ## Stet's parts
 
-The page uses the look, icons, toasts, uploads and extra/data_table. It leaves out the combobox, since the invented amounts have no options to pick from and may repeat, and extra/zoomable, since a drag on the wheel turns its hand. There's no part for charts, so those are drawn here. It doesn't use the csv library's reader, which takes the rows between two ditto marks for one cell.
+The page uses the look, icons, toasts, uploads and extra/data_table. It leaves out the combobox, since the invented amounts have no options to pick from and may repeat, and extra/zoomable, since a drag on the wheel turns its hand. There's no part for charts, so those are drawn here. The csv library decides whether a paste is well-formed. It doesn't split the rows, since it takes those between two ditto marks for one cell.

@@ -191,3 +191,19 @@ test "the page says when quotes make one entry of several lines" {
   paste(tab, lines + lines[1..] + lines[1..])
   expect tab.texts(css(".long-rows")) == ["{said} The same goes for 2 later rows."]
 }
+
+test "the page says which lines were joined in well-formed CSV" {
+  (text, tested, lines) = each(
+    (
+      "Amount,Memo\n10.00,Goods\n20.00,\"Pays invoices\n1041\n1042, 1043\"\n50.00,Goods",
+      3,
+      "3 to 5",
+    ),
+    ("Item,Amount\n\"Acme,10\nBolt,20\nPipe 5\",30", 1, "2 to 4"),
+  )
+  said = "Lines {lines} count as one entry, since quotes join them."
+  tab = open_tab("/")
+  paste(tab, [text])
+  expect tally(tab) == "Tested {tested}, Zeros 0, Unreadable 1"
+  expect tab.texts(css(".long-rows")) == [said]
+}

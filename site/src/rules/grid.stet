@@ -3,6 +3,7 @@ import ./ledger { Entry }
 import ./notation { is_number }
 import ./rows { Row }
 import ./shape { Shape }
+import ./well_formed
 
 pub table Layout | label: Str               | separator: Ascii? {
   list           | "One amount to a line"   | none
@@ -11,7 +12,7 @@ pub table Layout | label: Str               | separator: Ascii? {
   commas         | "Columns, by commas"     | ','
 }
 
-// The guesses below look at no more than this many rows.
+// The guesses below count what they find in no more than this many rows.
 const sample_size = 200
 
 pub type Grid { rows: List<Row>, shape: Shape }
@@ -40,9 +41,50 @@ fn break_at(text: Str, gap: Str) -> Text {
   text.replace(gap, "\n")
 }
 
+// A CSV file's headings decide its layout, since its memos may hold any separators and line breaks.
+// Other text goes by what most of its lines have.
 pub fn likely_layout(text: Str) -> Layout {
-  var lines = text.lines().filter(line => not line.is_blank())
-  lines.truncate(sample_size)
+  lines = text.lines()
+  var sample = lines.filter(line => not line.is_blank())
+  sample.truncate(sample_size)
+  commonest = commonest_layout(sample)
+  (by_headings, headings) = csv_layout(text, commonest) else return commonest
+  if by_headings == commonest or lines[headings.line - 1..].any(line => line.has('"')) {
+    return by_headings
+  }
+
+  // With nothing quoted, another layout can pass for CSV by chance, as a list of 12,50 and 7,25
+  // does under "Betrag, EUR".
+  is_doubtful = lines[headings.line - 1].contains(", ")
+    or lines[..headings.line].any(line => commonest.suits(line))
+  reads_better = by_headings.finds_amount(sample) and not commonest.finds_amount(sample)
+  if is_doubtful and not reads_better { commonest } else { by_headings }
+}
+
+// If the text is well-formed by both separators, the earlier headings win.
+fn csv_layout(text: Str, commonest: Layout) -> (Layout, Row)? {
+  var found = List<(Layout, Row)>()
+  for layout in [Layout.commas, :semicolons] {
+    headings = well_formed.headings_of(text, layout.separator) else continue
+
+    // A flaw further down would lead to the commonest layout anyway.
+    if layout == commonest or well_formed.width_of(text, layout.separator) is not none {
+      found.push((layout, headings))
+    }
+  }
+
+  found.min_by(((_, headings)) => headings.line)
+}
+
+fn Layout.suits(self, line: Str) -> Bool {
+  if @separator is some(between) { line.has(between) } else { may_be_amount(line) }
+}
+
+fn Layout.finds_amount(self, lines: [Str]) -> Bool {
+  rows.split(lines, @separator).any(row => row.cells.any(cell => may_be_amount(cell)))
+}
+
+fn commonest_layout(lines: [Str]) -> Layout {
   if most_have(lines, '\t') { return :tabs }
   if most_have(lines, ';') { return :semicolons }
   if not most_have(lines, ',') { return :list }
@@ -83,10 +125,15 @@ pub fn split(text: Str, layout: Layout) -> Grid {
     }
   }
 
-  claim result.rows == rows.split(text.lines(), layout.separator)
+  claim result.rows == rows.split(text.lines(), layout.separator, csv_width(text, layout))
 
-  found = rows.split(text.lines(), layout.separator)
+  found = rows.split(text.lines(), layout.separator, csv_width(text, layout))
   Grid { shape: shape.measure(found.first_items(sample_size), layout.separator), rows: found }
+}
+
+// A text with no quotes is split the same way whether or not it's well-formed.
+fn csv_width(text: Str, layout: Layout) -> Size? {
+  if text.has('"') { well_formed.width_of(text, layout.separator) } else { none }
 }
 
 // There's an entry for every row, so that a heading or an empty cell is counted as unreadable.

@@ -110,11 +110,34 @@ test "ditto marks may be in any column, side by side, or on rows with no amount"
 }
 
 test "a quote that's left open isn't closed by an inch mark on a later row" {
-  expect summary("Item,Amount\n\"Acme,10\nBolt,20\nPipe 5\",30") == "10.00 20.00 30.00 ?@1"
-  expect summary("Amount;Item\n10;\"Acme\n20;Pipe 5\"") == "10.00 20.00 ?@1"
-  expect summary("Item,Amount,Note\nAcme,10,\"\nBolt,20,\nCole,25,\nPipe 5\",30,")
+  expect summary("Item\tAmount\n\"Acme\t10\nBolt\t20\nPipe 5\"\t30") == "10.00 20.00 30.00 ?@1"
+  expect summary("Amount\tItem\n10\t\"Acme\n20\tPipe 5\"") == "10.00 20.00 ?@1"
+  expect summary("Item\tAmount\tNote\nAcme\t10\t\"\nBolt\t20\t\nCole\t25\t\nPipe 5\"\t30\t")
     == "10.00 20.00 25.00 30.00 ?@1"
   expect summary("Item,Amount,Note\n\"Acme,10\nBolt,20\nPipe 5\",30") == "10.00 20.00 30.00 ?@1"
+  expect summary("Nut,5\n\"Acme,10\nBolt,20\nPipe 5\",30") == "5.00 10.00 20.00 30.00"
+}
+
+test "two stray quotes do join lines if they happen to make well-formed CSV" {
+  expect summary("Item,Amount\n\"Acme,10\nBolt,20\nPipe 5\",30") == "30.00 ?@1"
+  expect summary("Amount;Item\n10;\"Acme\n20;Pipe 5\"") == "10.00 ?@1"
+  expect summary("Item,Amount,Note\nAcme,10,\"\nBolt,20,\nCole,25,\nPipe 5\",30,")
+    == "10.00 20.00 25.00 30.00 ?@1"
+}
+
+test "a flaw on any row keeps a text from being well-formed, but a blank row doesn't" {
+  (last, is_joined) = each(("", true), (" ", true), (",,", true), ("End", false), (`3",1`, false))
+  between = "Nut,5\n".repeat(each(0, 300))
+  text = "Item,Amount\n\"Acme,10\nBolt,20\nPipe 5\",30\n{between}{last}\nNut,5"
+  expect split(text, :commas).long_rows().has(Span { line: 2, last_line: 4 }) == is_joined
+}
+
+test "ditto marks stay ditto marks in well-formed CSV" {
+  expect summary("Supplier,Amount\nAcme,10.00\n\",20.00\nBo,30.00\n\",40.00\nCole,50.00")
+    == "10.00 20.00 30.00 40.00 50.00 ?@1"
+  expect summary("Day,Who,Amount\nMon,Bo,1\n\",Cy,2\n\",\",3\nTue,\",4")
+    == "1.00 2.00 3.00 4.00 ?@1"
+  expect summary("Amount,Memo\n1,\"Pays\n1041, 1042\"\n2,\"\n3,\"") == "1.00 2.00 3.00 ?@1"
 }
 
 test "a stray quote doesn't shift the columns of other rows" {
@@ -151,6 +174,26 @@ test "a CSV file's memos don't decide its layout" {
   expect summary("Amount,Memo\n10.00,{memo}\n20.00,{memo}") == "10.00 20.00 ?@1"
 }
 
+test "CSV is known beneath many titles, or with another separator in its headings" {
+  text = each(
+    "Report\n".repeat(19) + "Amount,Memo\n10.00,Goods",
+    "Amount,Memo; notes\n10.00,Nuts; bolts",
+    "Amount,\"Memo; notes\"\n10.00,\"Pays;1041;1042\"",
+    "Amount, Memo\n10.00, Nuts; bolts\n20.00, Pins; nails",
+  )
+  expect likely_layout(text) == :commas
+}
+
+test "another layout isn't taken for CSV because its commas happen to line up" {
+  expect summary("Nr;Betrag, EUR\n1;12,50\n2;7,25") == "12.50 7.25 ?@1"
+  expect summary("Purchases, Q4\nAnn;12,50\nBo;7,25") == "12.50 7.25 ?@1"
+  expect summary("Who\tAmount\nHill, A\t10\nBo\t1,200.50") == "10.00 1,200.50 ?@1"
+  expect summary("Hill, A\t10\nLee, B\t20") == "10.00 20.00"
+  expect summary("(1,200)\n3,400") == "1,200.00 3,400.00"
+  expect summary("Who;Amount,XOF\nAnn;XOF 1,200") == "?@1 ?@2"
+  expect likely_layout("Who\tAmount\nHill, A\tn/a\nLee, B\tn/a") == :tabs
+}
+
 test "a spreadsheet's blank rows aren't entries" {
   expect summary("Who,Amount\n,\nAnn,5\n\"\",\"\"\n \u{a0},\nBo,") == "5.00 ?@1 ?@6"
 }
@@ -183,15 +226,34 @@ table Payee | cell: Str {
   quoted    | `"Hill, A"`
 }
 
+// The rows that are left if the payees' quotes happen to pair up as CSV's do.
+fn joined_as_csv(ledger_rows: [(Payee, u16)]) -> List<(Payee, u16)>? {
+  var left = List<(Payee, u16)>(), opened: Size? = none
+  for index, row in ledger_rows {
+    match (opened, row.0) {
+      (none, :named | :quoted) => left.push(row)
+      (none, :ditto | :left_open) => opened = index
+      (some(_), :named) => continue
+      (some(first), :ditto | :inches) => {
+        are_dittos = ledger_rows[first].0 == :ditto and row.0 == :ditto
+        left.extend(ledger_rows[(if are_dittos { first } else { index })..index + 1])
+        opened = none
+      }
+      else => return none
+    }
+  }
+
+  if opened is none { left } else { none }
+}
+
 test "a ledger's amounts all come through, in order" (ledger_rows: List<(Payee, u16)>) {
   separator = each("\t", ";", ",")
   ending = each("\n", "\r\n", "\r")
   var pasted = "Who{separator}Amount{ending}Ann{separator}1.00", expected = "1.00"
-  for (payee, dollars) in ledger_rows {
-    pasted.add("{ending}{payee.cell}{separator}{dollars}.25")
-    expected.add(" {Int(dollars).with_commas()}.25")
-  }
+  for (payee, dollars) in ledger_rows { pasted.add("{ending}{payee.cell}{separator}{dollars}.25") }
 
+  joined = if separator == "\t" { none } else { joined_as_csv(ledger_rows) }
+  for (_, dollars) in (joined else ledger_rows) { expected.add(" {Int(dollars).with_commas()}.25") }
   expect summary(pasted) == "{expected} ?@1"
 }
 

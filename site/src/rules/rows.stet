@@ -5,8 +5,9 @@ import ./notation { is_number }
 // Lines are numbered from 1. A row has several only if a quoted cell holds a line break.
 pub data Row { line: Int, last_line: Int, cells: List<Text> }
 
-// Blank lines are passed over, but they keep their line numbers.
-pub fn split(lines: [Str], separator: Ascii?) -> List<Row> {
+// Blank lines are passed over, but they keep their line numbers. If the lines are well-formed CSV,
+// `csv_width` is the number of cells in its rows.
+pub fn split(lines: [Str], separator: Ascii?, csv_width: Size? = none) -> List<Row> {
   // The rows are in order, and no line is in two of them.
   claim every row in result { 1 <= row.line <= row.last_line <= lines.size }
   claim every later in 0..result.size {
@@ -30,7 +31,7 @@ pub fn split(lines: [Str], separator: Ascii?) -> List<Row> {
     if is_blank(lines[at], separator) {
       at += 1
     } else {
-      row = row_at(lines, at, separator, rows.last()?.cells.size else 0)
+      row = row_at(lines, at, separator, csv_width, rows.last()?.cells.size else 0)
       at = row.last_line
       rows.push(row)
     }
@@ -50,7 +51,22 @@ fn is_blank(line: Str, separator: Ascii?) -> Bool {
   true
 }
 
-fn row_at(lines: [Str], at: Size, separator: Ascii?, cells_above: Size) -> Row {
+// A program's quotes come in pairs, and a person's may be strays.
+type Quoting = exported | typed(cells_above: Size)
+
+fn row_at(lines: [Str], at: Size, separator: Ascii?, csv_width: Size?, cells_above: Size) -> Row {
+  require at < lines.size
+
+  // In well-formed CSV, only a title or a row with ditto marks can come out at another width.
+  if csv_width is some(width) {
+    row = read_row(lines, at, separator, :exported)
+    if row.cells.size == width { return row }
+  }
+
+  read_row(lines, at, separator, :typed(cells_above))
+}
+
+fn read_row(lines: [Str], at: Size, separator: Ascii?, quoting: Quoting) -> Row {
   require at < lines.size
   claim at + 1 == result.line <= result.last_line <= lines.size
   claim if separator is none or not lines[at].has('"') { result.last_line == result.line }
@@ -60,7 +76,7 @@ fn row_at(lines: [Str], at: Size, separator: Ascii?, cells_above: Size) -> Row {
   while rest is some(text) {
     invariant lines[at].has('"') or (last_line == at + 1 and not (rest else "").has('"'))
 
-    if quoted_cell(text, lines[last_line..], between, cells.size, cells_above) is some(quoted) {
+    if quoted_cell(text, lines[last_line..], between, cells.size, quoting) is some(quoted) {
       cells.push(quoted.text)
       last_line += quoted.line_breaks
       rest = quoted.rest
@@ -84,7 +100,7 @@ fn quoted_cell(
   later_lines: [Str],
   separator: Ascii,
   cells_before: Size,
-  cells_above: Size,
+  quoting: Quoting,
 ) -> Quoted? {
   claim if result is some(quoted) { start.has('"') and quoted.line_breaks <= later_lines.size }
 
@@ -107,7 +123,10 @@ fn quoted_cell(
     }
 
     (gap, rest) = after.cut(separator)
-    if not gap.is_blank() or is_between_dittos(text, separator) { return none }
+    if not gap.is_blank() { return none }
+    may_be_dittos = line_breaks > 0 or quoting is not :exported
+    if may_be_dittos and is_between_dittos(text, separator) { return none }
+    :typed(cells_above) = quoting else return Quoted { text, line_breaks, rest }
 
     // A line that stops short of the row above, and whose other cells follow the quote, is no row.
     is_unfinished = not start.has(separator) and cells_before + 1 < cells_above and rest is not none

@@ -13,14 +13,14 @@ pub type Shape {
 }
 
 // The headings are looked for in no more than this many rows.
-const top_size = 20
+pub const top_size = 20
 
 pub fn measure(sample: [Row], separator: Ascii?) -> Shape {
   if sample.is_empty() {
     return Shape { headings: [], width: 1, usual_size: 1, separator }
   }
 
-  at = find_headings(sample.first_items(top_size))
+  at = find_headings(sample)
   headings = at.map(index => copy sample[index].cells) else List<Text>()
   usual_size = usual_size_of(sample[(at else 0)..], separator)
 
@@ -30,9 +30,9 @@ pub fn measure(sample: [Row], separator: Ascii?) -> Shape {
 }
 
 // The headings have no number among them, and fill more cells than any title above them.
-fn find_headings(top: [Row]) -> Size? {
+pub fn find_headings(sample: [Row]) -> Size? {
   var found: Size? = none, fullest = (0, 0)
-  for index, row in top {
+  for index, row in sample.first_items(top_size) {
     if fullness(row) > fullest {
       fullest = fullness(row)
       if not row.cells.any(cell => is_number(cell)) { found = index }
