@@ -38,6 +38,19 @@ test "the amounts are found among a spreadsheet's columns" {
   expect summary("total,id\n45,1001\n7,1002") == "45.00 7.00 ?@1"
 }
 
+test "the tax and the balance aren't tested in place of the invoices" {
+  expect summary("Supplier,Amount,VAT amount\nA,100.00,20.00\nB,250.00,50.00")
+    == "100.00 250.00 ?@1"
+  statement = """
+    Date,Debit,Credit,Balance
+    2026-01-01,100.00,,100.00
+    2026-01-02,,40.00,60.00
+    2026-01-03,250.00,,310.00
+    """
+  expect summary(statement) == "100.00 250.00 ?@1 ?@3"
+  expect summary("Invoice,Balance\n1041,100.00\n1042,250.00") == "100.00 250.00 ?@1"
+}
+
 test "quoted cells may hold commas and line breaks" {
   expect summary("Who,Amount\n\"Hill, A\",\"1,200.00\"\n\n\"Two\nlines\",8\n5\" pipe,0")
     == "1,200.00 8.00 zero@6 ?@1"
