@@ -341,6 +341,49 @@ test "whatever titles a report has, its Amount column is read" (
     == List.filled_by(20, i => some(100 + i))
 }
 
+table Heading   | text: Str          | is_passed_over: Bool {
+  vat           | "VAT"              | true
+  vat_amount    | "vat_amount"       | true
+  padded        | " (Tax) total "    | true
+  balance       | "Balance"          | true
+  total_balance | "Total BALANCE/£"  | true
+  long          | "Total carried forward from the last period's balance" | true
+  with_vat      | "Total with VAT"   | false
+  pre_tax       | "Pre-tax total"    | false
+  taxable       | "Taxable amount"   | false
+  accented      | "Taxé (montant)"   | false
+  rebalanced    | "Rebalanced total" | false
+}
+
+table Neighbor    | heading: Str | cell: Str     | holds_money: Bool {
+  named           | "Amount"     | "100"         | true
+  decimals        | "Debit"      | "100.00"      | true
+  comma           | "Debit"      | "100,5"       | true
+  signed          | "Debit"      | "-100"        | true
+  currency        | "Debit"      | "100 €"       | true
+  unnamed         | ""           | "100.00"      | true
+  named_but_empty | "Amount"     | "n/a"         | false
+  invoice         | "Invoice"    | "1041"        | false
+  account         | "Account"    | "123 456 789" | false
+  more_tax        | "Tax"        | "20.00"       | false
+}
+
+test "a tax or a balance is passed over just when another column holds money" {
+  (heading, neighbor, is_first) = (each(Heading.all), each(Neighbor.all), each(true, false))
+
+  // The column under `heading` has more amounts, so it's guessed unless it's passed over.
+  pairs: List<(Str, Str)> = [
+    (heading.text, neighbor.heading),
+    ("20.00", neighbor.cell),
+    ("50.00", ""),
+  ]
+  lines = pairs.map(((own, other)) => if is_first { "{own}\t{other}" } else { "{other}\t{own}" })
+  grid = split("{lines[0]}\tNote\n{lines[1]}\t\n{lines[2]}\t", :tabs)
+  (own_column, other_column) = if is_first { (0, 1) } else { (1, 0) }
+  expect grid.likely_column()
+    == if heading.is_passed_over and neighbor.holds_money { other_column } else { own_column }
+}
+
 test "columns are named by their headings, if they have them" {
   expect split("Report\nWho\t\tNet\nAnn\tx\t5", :tabs).names() == ["Who", "Column 2", "Net"]
   expect split("Ann\t5\nBo\t6", :tabs).names() == ["Column 1", "Column 2"]
