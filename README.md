@@ -69,6 +69,7 @@ The proofs are of the functions in rules/, for calls that return. That the page 
 - **A row with too many cells** is unreadable, since an unquoted comma may have shifted its columns. Spare cells that are empty are allowed only if most rows have them, or if tabs separate them. Where most rows leave off their last cells, a longer one is unreadable if it has a comma that looks like part of a name or an amount. A shifted row can still be misread if it's no longer than most rows.
 - **A point straight after Rs, kr or Fr** is the currency's, so Rs.50 is fifty, and Rs -.50 is a half.
 - **The layout, the column and the decimal mark are guessed.** The page shows its guesses and how the first amounts were read, and each guess can be changed. Where both marks read as many entries, 1.200 is twelve hundred if the list has whole amounts such as 850, and otherwise it's 1.20.
+- **The guess passes over a tax or a balance** when another column holds money. That's a heading whose first word is VAT or Tax, or that has the word Balance, in any case of letters. A word is a run of letters, so VAT_amount is passed over and Taxable isn't. A column holds money if its first 200 rows have a number under a heading that names money (Amount, Total, Gross, Betrag, Montant or Importe), or one with a decimal mark, a sign or a currency. If only taxes and balances hold money, none is passed over. Any column can still be chosen.
 - **Choices last as long as their list.** The layout, the column, the mark and what's set aside outlast any edit or paste that keeps most of the text, and Undo brings them back with it.
 - **Undo** is offered for ten seconds when a button replaces the reader's own list or clears her invented amounts. If it replaces newer ones, that can be undone too.
 - **The copied note says how the paste was read.** Above its counts it gives the layout, the decimal mark and, if there are several columns, the tested one's name and place. If quotes joined lines, it says so as the page does.

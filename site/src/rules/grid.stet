@@ -1,4 +1,5 @@
 // Pasted text as rows and columns, whether it's a plain list, part of a spreadsheet or a CSV file.
+import unicode
 import ./ledger { Entry }
 import ./notation { is_number }
 import ./rows { Row }
@@ -168,10 +169,12 @@ fn Grid.cell_in(self, row: Row, column: Size) -> Text {
 // A CSV file with one column has no separators, but it still quotes an amount such as "1,200".
 fn unquoted(cell: Str) -> Str { cell.strip_prefix("\"")?.strip_suffix("\"") else cell }
 
+fn Grid.heading(self, column: Size) -> Str { @shape.headings.get(column)?.trim() else "" }
+
 // The columns' headings, or their numbers if they have none.
 pub fn Grid.names(self) -> List<Text> {
   List.filled_by(@width(), column => {
-    heading = @shape.headings.get(column)?.trim() else ""
+    heading = @heading(column)
     if heading.is_empty() { "Column {column + 1}" } else { heading.first_chars(40) }
   })
 }
@@ -181,19 +184,42 @@ pub fn Grid.names(self) -> List<Text> {
 pub fn Grid.likely_column(self) -> Size {
   scores = List.filled_by(@width(), column => @score(column))
   names = @names()
-  best = List
-    .filled_by(@width(), column => column)
+  best = @candidates()
     .max_by(column => (scores[column].1 > 0 and names_money(names[column]), scores[column], column))
   best else 0
 }
 
+// A tax or a balance is a candidate only if no other kind of column holds money.
+fn Grid.candidates(self) -> List<Size> {
+  columns: List<Size> = List.filled_by(@width(), column => column)
+  others = columns.filter(column => not names_tax_or_balance(@heading(column)))
+  if others.size == columns.size { return columns }
+  with_money = others.filter(column => @holds_money(column))
+  if with_money.is_empty() { columns } else { with_money }
+}
+
+fn Grid.holds_money(self, column: Size) -> Bool {
+  is_named = names_money(@heading(column))
+  @numbers_in(column).any(number => is_named or notation.is_written_as_money(number))
+}
+
+fn Grid.numbers_in(self, column: Size) -> List<Text> {
+  @rows.first_items(sample_size).map(row => @cell_in(row, column)).filter(cell => is_number(cell))
+}
+
 fn Grid.score(self, column: Size) -> (Int, Int) {
-  numbers =
-    @rows.first_items(sample_size).map(row => @cell_in(row, column)).filter(cell => is_number(cell))
+  numbers = @numbers_in(column)
   (numbers.count(cell => not cell.bytes.all(byte => byte.is_digit())), numbers.size)
 }
 
 fn names_money(heading: Str) -> Bool {
   words: List<Str> = ["amount", "total", "gross", "betrag", "montant", "importe"]
   words.any(word => heading.lower_ascii().contains(word))
+}
+
+fn names_tax_or_balance(heading: Str) -> Bool {
+  lower = heading.lower_ascii()
+  words =
+    unicode.split_where(lower, it => not unicode.is_letter(it)).filter(it => not it.is_empty())
+  words is ["vat" | "tax", ..] or words.has("balance")
 }

@@ -49,6 +49,12 @@ pub fn is_number(text: Str) -> Bool {
   DecimalMark.all.any(mark => count_whole_digits(text, mark) is not none)
 }
 
+// Whether a number has a decimal mark, a sign or a currency, as an invoice's number wouldn't.
+pub fn is_written_as_money(number: Str) -> Bool {
+  unicode.trim(number) != unicode.trim_where(number, it => not it.is_digit())
+    or DecimalMark.all.any(mark => number.has(mark.symbol) and count_whole_digits(number, mark) is not none)
+}
+
 fn count_in_number(number: Str, mark: DecimalMark) -> Size? {
   claim if result is some(count) { count == numerals.whole_digits(number, 0, mark) }
   claim if numerals.is_plain(number, mark) { result is not none }
