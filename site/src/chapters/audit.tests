@@ -119,6 +119,35 @@ test "the copied note withholds what the page does" {
   expect not note.contains("expected") and not note.contains("Chi-square")
 }
 
+fn with_twelve_prices(copies: Size) -> List<Text> {
+  prices = [505, 515, 525, 535, 545, 555, 565, 575, 585, 595, 5100, 5500]
+  List.filled_by(900, i => 10.0.pow(1.0 + F64(i) / 300.0).to_fixed(2))
+    + prices.flat_map(price => List.filled(copies, "{price}"))
+}
+
+test "many small repeats are named together, on the page and in the note" {
+  (copies, title, added) = each(
+    (
+      20,
+      "312 begin with 5, where about 90 would be expected.",
+      " Together, 12 repeated values appear 240 times, which explains all of the excess.",
+    ),
+    (
+      5,
+      "132 begin with 5, where about 76 would be expected.",
+      " Together, 12 repeated values appear 60 times, which explains most of the excess.",
+    ),
+    (4, "120 begin with 5, where about 75 would be expected.", ""),
+  )
+  cause = "No single repeated value explains it.{added}"
+  tab = open_tab("/")
+  paste(tab, with_twelve_prices(copies))
+  expect tab.texts(css("#audit .spike strong")) == [title]
+  expect tab.texts(css("#audit .cause p")) == [cause]
+  tab.click("Copy a note for the audit file")
+  expect (tab.copied() else "").contains("\n{title} {cause}\n")
+}
+
 test "a mismatch that has no spike says so" {
   tab = open_tab("/")
   paste(tab, even_lines(600).filter(line => not line.starts_with("4")))
