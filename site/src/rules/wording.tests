@@ -28,6 +28,34 @@ test "repeats explain most of an excess past a half, and all of it only when the
   expect spike_cause(spike).ends_with("explains {extent} of the excess.")
 }
 
+type Few = Int where 0 <= it <= 30
+
+test "repeats that make most of a spike are always named, singly or together" (
+  drawn: List<Few>,
+  prices: Few,
+  copies_of_each: Few,
+  singles: u8,
+) {
+  counts = List.filled(prices, Int(copies_of_each)) + drawn.first_items(5).map(count => count * 3)
+  var amounts = even(1000) + with_counts([0, 0, 0, Int(singles)]) + copies("17", 30)
+  for i, count in counts { amounts.append(copies("4{i % 10}{i}.007", count)) }
+  spike = examine(amounts).spikes.first_where(it => it.digit == 4) else return
+
+  // 96 of the even amounts begin with 4.
+  excess = F64(96 + Int(singles) + counts.sum()) - F64(amounts.size) * 1.25.log10()
+  top = counts.filter(count => count >= 5).sorted().reversed().first_items(20).list()
+  named = top.filter(count => F64(count) >= excess / 10.0).first_items(3).list()
+  (by_named, by_top) = (F64(named.sum() - named.size), F64(top.sum() - top.size))
+  added = spike_cause(spike).cut_text(". Together, ").1
+  if spike.crowd is none and by_named <= excess / 2.0 and by_top > excess / 2.0 {
+    extent = if by_top >= excess { "all" } else { "most" }
+    expect added
+      == "{top.size} repeated values appear {top.sum()} times, which explains {extent} of the excess."
+  } else {
+    expect added is none
+  }
+}
+
 test "a crowd is described by its first two digits" {
   trimmed = List.filled_by(120, i => samples.amount("49{i % 10}.{(i / 2).zero_pad(2)}"))
   expect explained(examine(even(1000) + trimmed))[0]
