@@ -44,8 +44,8 @@ The proofs are of the functions in rules/, for calls that return. That the page 
 - Only tested: that the rest of the page and the copied note don't use the word otherwise.
 
 **Repeated values are counted correctly, and spikes are traced to them.**
-- Proved: every amount that appears twice or more is listed just once with its true count, the most frequent first. Given a verdict, the spikes are exactly the digits that pass the limits below, and each is more common than the law expects. A spike's causes are the most frequent repeats of its digit that qualify, up to three.
-- Only tested: the formulas for a digit's expected count, excess and standard deviations, with lists on each side of every limit. So are the order of the spikes, the crowds, the wording of a cause, and that different spellings of an amount are taken as equal.
+- Proved: every amount that appears twice or more is listed just once with its true count, the most frequent first. Given a verdict, the spikes are exactly the digits that pass the limits below, and each is more common than the law expects. A spike's causes are the most frequent repeats of its digit that qualify, up to three. Small repeats are named together just when the rule below says so. Every value that's named, singly or together, has the spike's digit and its true count among the amounts tested.
+- Only tested: the formulas for a digit's expected count, excess and standard deviations, and for the share that repeats explain, with lists on each side of every limit. So are the order of the spikes, the crowds, the wording of a cause, and that different spellings of an amount are taken as equal.
 
 **Setting a value aside takes out that value alone.**
 - Proved: all its copies go, and all copies of every other value stay. Tested, set aside, zeros and unreadable add up to the entries.
@@ -60,6 +60,7 @@ The proofs are of the functions in rules/, for calls that return. That the page 
 - **The range** is that of the middle 90%, so that a few stray amounts can't widen it. Zeros, unreadable entries and values that are set aside don't count towards the 300.
 - **A mismatch** takes both a mean absolute deviation over 0.012 and a chi-square over 20.09. The first alone would flag most short lists, and the second most long ones. All these limits are rules of thumb.
 - **A spike** is a digit that's over 3 standard deviations and at least 1 percentage point above the law. Up to three values are named as its causes, if each appears at least five times and makes up a tenth of the excess. Other amounts that share their first two digits are called a crowd if they make up half of it.
+- **Many small repeats** are named together where a spike has no crowd, and its causes explain no more than half of its excess. They're its digit's 20 most frequent values that appear at least five times, causes included, and their copies after the first of each have to be over half the excess.
 - **Credits** count by their size, so (49.00) repeats 49.00.
 - **Unreadable** covers headings, dates, empty cells, a lone dash, unknown currencies, and 1.2E+05, which a spreadsheet has already rounded. Blank lines and blank rows aren't entries.
 - **Well-formed CSV is read as CSV.** That's text with commas or semicolons that has headings, and as many cells in every later row that isn't blank. The exception is two quotes that stand alone in cells on different lines, which are ditto marks.

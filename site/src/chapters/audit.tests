@@ -148,6 +148,13 @@ test "many small repeats are named together, on the page and in the note" {
   expect (tab.copied() else "").contains("\n{title} {cause}\n")
 }
 
+test "a value that's set aside isn't counted among the small repeats" {
+  tab = open_tab("/")
+  paste(tab, with_twelve_prices(20))
+  tab.click("Leave out 505.00")
+  expect tab.has_text(css("#audit .cause"), "Together, 11 repeated values appear 220 times,")
+}
+
 test "a mismatch that has no spike says so" {
   tab = open_tab("/")
   paste(tab, even_lines(600).filter(line => not line.starts_with("4")))

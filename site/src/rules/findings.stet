@@ -33,6 +33,7 @@ pub fn examine(amounts: [Amount]) -> Findings {
 
   claim result.spikes.all_distinct(spike => spike.digit)
   claim every spike in result.spikes { spikes.is_explained(spike, result.counts, result.repeats) }
+  claim every spike in result.spikes { spikes.is_pooled(spike, result.repeats) }
 
   // A digit that's rarer than the law expects is never called a spike.
   claim every spike in result.spikes { F64(spike.count) > spike.expected }
@@ -41,6 +42,12 @@ pub fn examine(amounts: [Amount]) -> Findings {
   claim every spike in result.spikes {
     every cause in spike.causes {
       cause.amount.first == spike.digit and cause.count == amounts.count_of(cause.amount)
+    }
+  }
+
+  claim every spike in result.spikes {
+    every repeat in spike.together {
+      repeat.amount.first == spike.digit and repeat.count == amounts.count_of(repeat.amount)
     }
   }
 

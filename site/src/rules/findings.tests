@@ -21,7 +21,7 @@ test "each spike names the repeats under its own digit, and the largest spike is
 
   // 96 of the even amounts begin with 4, and 9.691% of 1,296 is 125.6.
   expect four.count == 96 + 196 and four.expected.to_fixed(1) == "125.6"
-  expect four.share_explained().to_fixed(2) == "1.13"
+  expect four.share_explained(four.causes).to_fixed(2) == "1.13"
 }
 
 test "different amounts just under a limit are a crowd, and no repeat is blamed" {
@@ -102,4 +102,20 @@ test "a crowd makes up at least half of the excess" {
   others = with_fours(196 - crowded, total: 1000 - crowded)
   [spike] = examine(others + under_limit).spikes else panic("there should be one spike")
   expect (spike.crowd is not none) == is_crowd
+}
+
+// How many values are named together when the 4s have an excess of 99.1, and repeat so many times.
+fn named_together(counts: [Int]) -> Int {
+  var amounts = with_fours(196 - counts.sum(), total: 1000 - counts.sum())
+  for i, count in counts { amounts.append(copies("4{i % 10}{i}", count)) }
+  [spike] = examine(amounts).spikes else panic("there should be one spike")
+  spike.together.size
+}
+
+test "repeats are named together if they explain over half, and the causes don't" {
+  expect named_together([8, 8, 8, 8, 8, 8, 8, 4]) == 0
+  expect named_together([9, 8, 8, 8, 8, 8, 8, 4]) == 7
+  expect named_together([50, 5]) == 2
+  expect named_together([51, 5]) == 0
+  expect named_together(List.filled(21, 5)) == 20
 }

@@ -11,16 +11,20 @@ const least_excess_share = 0.01
 
 const fewest_copies = 5
 const most_causes = 3
+const most_together = 20
 
 // Different amounts that share their first two digits, as they do just under an approval limit.
 pub data Crowd { first_two_digits: Int, count: Int, expected: F64 }
 
-pub data Spike { key digit: Digit, count: Int, expected: F64, causes: List<Repeat>, crowd: Crowd? }
+// `together` is empty unless it takes many repeats to explain most of the excess.
+pub data Spike { key digit: Digit, count: Int, expected: F64, causes: List<Repeat>, crowd: Crowd?, together: List<Repeat> = [] }
 
 pub fn Spike.excess(self) -> F64 { F64(@count) - @expected }
 
-// How much of the excess would go if each cause appeared only once. It can be more than 1.
-pub fn Spike.share_explained(self) -> F64 { F64(@causes.sum(cause => cause.count - 1)) / @excess() }
+// How much of the excess would go if each of these appeared only once. It can be more than 1.
+pub fn Spike.share_explained(self, repeats: [Repeat]) -> F64 {
+  F64(repeats.sum(repeat => repeat.count - 1)) / @excess()
+}
 
 // The claims give README.md's limits as numbers, so that they don't follow a change to the
 // constants.
@@ -42,6 +46,16 @@ pub spec fn is_explained(spike: Spike, counts: Counts, repeats: [Repeat]) -> Boo
       == repeats.filter(repeat => may_be_cause(repeat, spike.digit, counts)).first_items(3)
 }
 
+// Its digit's first 20 repeats of five or more are named together just when they explain over half
+// of the excess, its causes don't, and it has no crowd.
+pub spec fn is_pooled(spike: Spike, repeats: [Repeat]) -> Bool {
+  top = repeats.filter(it => it.amount.first == spike.digit and it.count >= 5).first_items(20)
+  is_named = spike.crowd is none
+    and not (spike.share_explained(spike.causes) > 0.5)
+    and spike.share_explained(top) > 0.5
+  if is_named { spike.together == top } else { spike.together.is_empty() }
+}
+
 // The largest comes first.
 pub fn find(amounts: [Amount], counts: Counts, repeats: [Repeat]) -> List<Spike> {
   claim every digit: Digit {
@@ -50,6 +64,7 @@ pub fn find(amounts: [Amount], counts: Counts, repeats: [Repeat]) -> List<Spike>
 
   claim result.all_distinct(spike => spike.digit)
   claim every spike in result { is_explained(spike, counts, repeats) }
+  claim every spike in result { is_pooled(spike, repeats) }
   claim every spike in result { F64(spike.count) > spike.expected }
 
   standing_out = benford.digits.filter(digit => stands_out(digit, counts))
@@ -61,6 +76,7 @@ pub fn find(amounts: [Amount], counts: Counts, repeats: [Repeat]) -> List<Spike>
   in_order = standing_out.sorted_by(digit => -counts.excess(digit).to_int_clamped(0, amounts.size))
   prove every digit: Digit { in_order.has(digit) == is_spike(digit, counts) }
   prove in_order.all_distinct(digit => digit)
+  prove every digit in in_order { F64(counts.of(digit)) > counts.expected(digit) }
   in_order.map(digit => explain(digit, amounts, counts, repeats))
 }
 
@@ -74,6 +90,7 @@ fn stands_out(digit: Digit, counts: Counts) -> Bool {
 
 fn explain(digit: Digit, amounts: [Amount], counts: Counts, repeats: [Repeat]) -> Spike {
   claim result.digit == digit and is_explained(result, counts, repeats)
+  claim is_pooled(result, repeats)
 
   excess = counts.excess(digit)
   var causes = repeats.filter(repeat => repeat.amount.first == digit and matters(repeat, excess))
@@ -81,7 +98,15 @@ fn explain(digit: Digit, amounts: [Amount], counts: Counts, repeats: [Repeat]) -
   others = amounts.filter(it => it.first == digit and causes.all(cause => cause.amount != it))
   densest = densest_crowd(digit, others, counts.total())
   crowd = if F64(densest.count) - densest.expected >= excess / 2.0 { some(densest) } else { none }
-  Spike { digit, count: counts.of(digit), expected: counts.expected(digit), causes, crowd }
+  spike = Spike { digit, count: counts.of(digit), expected: counts.expected(digit), causes, crowd }
+  Spike { ..spike, together: pool(spike, repeats) }
+}
+
+fn pool(spike: Spike, repeats: [Repeat]) -> List<Repeat> {
+  if spike.crowd is not none or spike.share_explained(spike.causes) > 0.5 { return [] }
+  var top = repeats.filter(it => it.amount.first == spike.digit and it.count >= fewest_copies)
+  top.truncate(most_together)
+  if spike.share_explained(top) > 0.5 { top } else { [] }
 }
 
 // A repeat is named as a cause only if it makes up a tenth of the excess by itself.

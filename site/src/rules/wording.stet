@@ -3,6 +3,7 @@ import ./amount { Amount }
 import ./findings { Findings }
 import ./grid { Span }
 import ./range { Range }
+import ./repeats { Repeat }
 import ./spikes { Spike }
 import ./verdict { Verdict }
 
@@ -53,6 +54,10 @@ pub fn spike_title(spike: Spike) -> Text {
 }
 
 pub fn spike_cause(spike: Spike) -> Text {
+  if not spike.together.is_empty() {
+    return "{repeats_sentence(spike)} {together_sentence(spike)}"
+  }
+
   crowd = spike.crowd else return repeats_sentence(spike)
   "{repeats_sentence(spike)} There's a crowd of {crowd.count.with_commas()} that begin with "
     + "{crowd.first_two_digits}, against about {rounded(crowd.expected)} expected. "
@@ -62,9 +67,18 @@ pub fn spike_cause(spike: Spike) -> Text {
 fn repeats_sentence(spike: Spike) -> Text {
   if spike.causes.is_empty() { return "No single repeated value explains it." }
   counted = spike.causes.map(it => "{it.amount.written()} appears {it.count.with_commas()} times")
-  explained = spike.share_explained()
-  extent = if explained >= 1.0 { "all" } else if explained > 0.5 { "most" } else { "part" }
-  "{counted.join(" and ")}, which explains {extent} of the excess."
+  "{counted.join(" and ")}, which explains {extent(spike, spike.causes)} of the excess."
+}
+
+fn together_sentence(spike: Spike) -> Text {
+  times = spike.together.sum(repeat => repeat.count)
+  "Together, {spike.together.size} repeated values appear {times.with_commas()} times, "
+    + "which explains {extent(spike, spike.together)} of the excess."
+}
+
+fn extent(spike: Spike, repeats: [Repeat]) -> Text {
+  explained = spike.share_explained(repeats)
+  if explained >= 1.0 { "all" } else if explained > 0.5 { "most" } else { "part" }
 }
 
 fn rounded(count: F64) -> Text { count.to_fixed(0).with_commas() }

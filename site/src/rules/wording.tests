@@ -1,6 +1,5 @@
 import ./findings { examine }
 import ./samples { copies, even, with_counts }
-import ./repeats
 
 fn explained(found: Findings) -> List<Text> {
   found.spikes.map(spike => "{spike_title(spike)} {spike_cause(spike)}")
@@ -23,7 +22,7 @@ test "a spike is put down to its repeats only as far as they go" {
 test "repeats explain most of an excess past a half, and all of it only when they cover it" {
   // One copy would be no repeat, so it doesn't count towards the excess of 100.
   (count, extent) = each((51, "part"), (52, "most"), (100, "most"), (101, "all"))
-  causes = [repeats.Repeat { amount: samples.amount("49"), count }]
+  causes = [Repeat { amount: samples.amount("49"), count }]
   spike = Spike { digit: 4, count: 200, expected: 100.0, causes, crowd: none }
   expect spike_cause(spike).ends_with("explains {extent} of the excess.")
 }
