@@ -101,6 +101,11 @@ test "dates, references and typos are unreadable" {
   expect read_back(text) == "unreadable"
 }
 
+test "cents aren't read as dollars" {
+  expect read_back(each("50¢", "¢50", "(50 ¢)", "$.50¢", "0¢", "50￠"), each(DecimalMark.all))
+    == "unreadable"
+}
+
 fn in_cents(cents: u32) -> Text {
   "{Int(cents / 100).with_commas()}.{Int(cents % 100).zero_pad(2)}"
 }
