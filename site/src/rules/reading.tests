@@ -145,6 +145,15 @@ test "every notation gives the same amount" (units: u32, decimals: Decimals, mar
     }
 }
 
+test "a cent sign makes any entry unreadable, wherever it stands" (cents: u32, mark: DecimalMark) {
+  letters = sim.one_of(surrounds).replace("#", sim.one_of(["{cents}", in_cents(cents)])).char_list()
+  for at in 0..=letters.size {
+    var pieces = letters.map(letter => "{letter}")
+    pieces.insert(at, sim.one_of([Text("¢"), "￠"]))
+    expect read_back(pieces.join(""), mark) == "unreadable"
+  }
+}
+
 test "amounts compare as their numbers do" (a: u32, b: u32) {
   (some(left), some(right)) = (amount_of(in_cents(a)), amount_of(in_cents(b))) else return
   expect (left < right) == (a < b)
