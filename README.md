@@ -23,7 +23,7 @@ The proofs are of the functions in rules/, for calls that return. That the page 
 
 **First digits are read exactly from the text.**
 - Proved: an amount's first digit is the first character from 1 to 9 in its entry, its later digits are the entry's, and its size is the first digit's place value under the chosen decimal mark. A bare number such as 1234, 1234.5 or 1,234.50 is never called unreadable, and nor is 1.234,50 when the mark is a comma. Each digit's count is the number of amounts that begin with it.
-- Only tested: that signs, currencies, other groupings and a leading mark (.50) are accepted, and that dates and references aren't. So is the size where the mark comes between a letter and the first digit, as in Rs.50.
+- Only tested: that signs, currencies, other groupings and a leading mark (.50) are accepted, and that dates, references and cents aren't. So is the size where the mark comes between a letter and the first digit, as in Rs.50.
 
 **Zeros and unreadable entries are counted separately, and no row vanishes.**
 - Proved: tidying a paste's line endings keeps its digits. In any layout, each line that has a digit then begins one entry, or else quotes join it to an earlier line and it's in the list of joined lines, which the page points out. Every entry is counted once, as an amount, a zero or unreadable. An entry that's counted as a zero has a 0 in it, and no other digit.
@@ -62,7 +62,7 @@ The proofs are of the functions in rules/, for calls that return. That the page 
 - **A spike** is a digit that's over 3 standard deviations and at least 1 percentage point above the law. Up to three values are named as its causes, if each appears at least five times and makes up a tenth of the excess. Other amounts that share their first two digits are called a crowd if they make up half of it.
 - **Many small repeats** are named together where a spike has no crowd, and its causes explain no more than half of its excess. They're its digit's 20 most frequent values that appear at least five times, causes included, and their copies after the first of each have to be over half the excess.
 - **Credits** count by their size, so (49.00) repeats 49.00.
-- **Unreadable** covers headings, dates, empty cells, a lone dash, unknown currencies, and 1.2E+05, which a spreadsheet has already rounded. Blank lines and blank rows aren't entries.
+- **Unreadable** covers headings, dates, empty cells, a lone dash, unknown currencies, any entry with ¢, and 1.2E+05, which a spreadsheet has already rounded. Blank lines and blank rows aren't entries.
 - **Well-formed CSV is read as CSV.** That's text with commas or semicolons that has headings, and as many cells in every later row that isn't blank. The exception is two quotes that stand alone in cells on different lines, which are ditto marks.
 - **In any other text,** quotes make a cell too, even over several lines. But any two that each stand alone in a cell are ditto marks, and a quote isn't taken to run over what looks like another row with a number in it, unless its own line is plainly unfinished. Whenever quotes join lines, the page says so.
 - **Another layout can pass for CSV by chance,** as `Nr;Betrag, EUR⏎1;12,50` and `Betrag, EUR⏎12,50` do at their commas. So where nothing is quoted, the guess stays with the layout of most lines if that finds amounts, and either it fits the headings or a title too, or the headings have a comma and then a space.

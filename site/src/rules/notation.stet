@@ -117,6 +117,7 @@ fn signs_and_word(text: Str) -> (Text, Text) {
 fn is_currency(word: Str) -> Bool {
   match word.char_list() {
     [] => true
+    ['¢' | '￠'] => false  // Unicode calls these currencies, but 50¢ isn't 50.00.
     [symbol] if unicode.category(symbol).label == "Sc" => true
     else => currency_words.words().list().has(word)
   }
