@@ -32,6 +32,17 @@ test "an amount with an unknown currency is unreadable, and isn't split at its c
   expect summary("Ann,200.50\nBo,400.00") == "200.50 400.00"
 }
 
+test "whole amounts may have a dash for their decimals" {
+  expect summary("Fr. 1'200.–\n50.-\n12.50.-\n50¢\n$ -") == "1,200.00 50.00 ?@3 ?@4 ?@5"
+  expect summary("Wer;Betrag\nAnn;50,-\nBo;1.200,-") == "50.00 1,200.00 ?@1"
+}
+
+test "a comma before such a dash doesn't make columns, but one before a minus sign does" {
+  expect summary("50,-\n1.200,-\n7,25") == "50.00 1,200.00 7.25"
+  expect summary("1001,-50.00\n1002,-$7.25") == "50.00 7.25"
+  expect summary("7,100.50,-\n8,250,-") == "100.50 250.00"
+}
+
 test "the amounts are found among a spreadsheet's columns" {
   expect summary("1001\t12.50\t3\n1002\t\t4\n1003\t9.00\t5") == "12.50 9.00 ?@2"
   expect summary("Nr;Betrag;MwSt\n1;1.200,00;19,0\n2;8,40;7,0") == "1,200.00 8.40 ?@1"
