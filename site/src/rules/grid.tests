@@ -242,6 +242,21 @@ test "a point is the decimal mark unless a comma reads more, or other amounts ar
   expect summary("1.200\n3,4\n5,6\n7.8") == "1,200.00 3.40 5.60 ?@4"
 }
 
+test "a list stays a list, however many of its amounts have dashes" (drawn: List<(u16, Bool)>) {
+  (symbol, other) = each((".", ","), (",", "."))
+  (dash, surround) = (each("-", "–"), each("#", "€ #", "# kr", "(#)", `"#"`))
+  var lines = List<Text>(), expected = List<Text>()
+  for (units, is_whole) in drawn {
+    whole = (Int(units) + 1).with_commas()
+    decimals = if is_whole { dash } else { "25" }
+    lines.push(surround.replace("#", "{whole.replace(",", other)}{symbol}{decimals}"))
+    expected.push(if is_whole { "{whole}.00" } else { "{whole}.25" })
+  }
+
+  expect likely_layout(lines.join("\n")) == :list
+  expect summary(lines.join("\n")) == expected.join(" ")
+}
+
 table Payee | cell: Str {
   named     | "Acme"
   ditto     | `"`

@@ -52,6 +52,7 @@ test "a point is the currency's only straight after its letters" {
   expect read_back(each("Rs.50", "kr. 50", "50 Fr.")) == "50.00"
   expect read_back(each("Rs .50", "Fr -.50", "kr (.50)", "Rs. .50", "USD.50")) == "0.50"
   expect read_back("Rs .500.00") == "unreadable"
+  expect read_back("Fr.50.-") == "50.00" and read_back("Fr .50,-", :comma) == "unreadable"
 }
 
 test "amounts that a float would round are read exactly" {
@@ -143,6 +144,20 @@ test "every notation gives the same amount" (units: u32, decimals: Decimals, mar
         rest: digits[1..].trim_end_chars("0").bytes,
       })
     }
+}
+
+test "a dash for the decimals is a whole amount, whichever mark is chosen" (units: u32) {
+  (symbol, other) = each((".", ","), (",", "."))
+  (dash, chosen) = (each("-", "–"), each(DecimalMark.all))
+  whole = Int(units).with_commas().replace(",", sim.one_of(thousands_separators + [other]))
+  surround = sim.one_of(surrounds)
+  expect read_back(surround.replace("#", "{whole}{symbol}{dash}"), chosen)
+    == if units == 0 { "zero" } else { "{Int(units).with_commas()}.00" }
+
+  // It can't have decimals as well.
+  for number in ["{whole}{symbol}50", "{whole}{other}50", " {symbol}50", " {other}50"] {
+    expect read_back(surround.replace("#", "{number}{symbol}{dash}"), chosen) == "unreadable"
+  }
 }
 
 test "a cent sign makes any entry unreadable, wherever it stands" (cents: u32, mark: DecimalMark) {
