@@ -22,8 +22,8 @@ In site/src, rules/ has the plain functions and their claims, chapters/ has the 
 The proofs are of the functions in rules/, for calls that return. That the page shows their answers is only tested.
 
 **First digits are read exactly from the text.**
-- Proved: an amount's first digit is the first character from 1 to 9 in its entry, its later digits are the entry's, and its size is the first digit's place value under the chosen decimal mark. A bare number such as 1234, 1234.5 or 1,234.50 is never called unreadable, and nor is 1.234,50 when the mark is a comma. Each digit's count is the number of amounts that begin with it.
-- Only tested: that signs, currencies, other groupings and a leading mark (.50) are accepted, and that dates, references and cents aren't. So is the size where the mark comes between a letter and the first digit, as in Rs.50.
+- Proved: an amount's first digit is the first character from 1 to 9 in its entry, its later digits are the entry's, and its size is the first digit's place value under the chosen decimal mark, or in a whole number if a dash stands for its decimals. A bare number such as 1234, 1234.5 or 1,234.50 is never called unreadable, and nor is 1.234,50 when the mark is a comma. Each digit's count is the number of amounts that begin with it.
+- Only tested: that signs, currencies, other groupings, a dash for the decimals and a leading mark (.50) are accepted, and that dates, references and cents aren't. So is the size where the mark comes between a letter and the first digit, as in Rs.50.
 
 **Zeros and unreadable entries are counted separately, and no row vanishes.**
 - Proved: tidying a paste's line endings keeps its digits. In any layout, each line that has a digit then begins one entry, or else quotes join it to an earlier line and it's in the list of joined lines, which the page points out. Every entry is counted once, as an amount, a zero or unreadable. An entry that's counted as a zero has a 0 in it, and no other digit.
@@ -69,6 +69,7 @@ The proofs are of the functions in rules/, for calls that return. That the page 
 - **The headings** are the fullest row near the top that has no number for a cell, so a report's titles may come above them.
 - **A row with too many cells** is unreadable, since an unquoted comma may have shifted its columns. Spare cells that are empty are allowed only if most rows have them, or if tabs separate them. Where most rows leave off their last cells, a longer one is unreadable if it has a comma that looks like part of a name or an amount. A shifted row can still be misread if it's no longer than most rows.
 - **A point straight after Rs, kr or Fr** is the currency's, so Rs.50 is fifty, and Rs -.50 is a half.
+- **A dash for the decimals,** as in `50.-` or `1.200,–`, makes a whole amount whichever mark is chosen. It's a hyphen or an en dash. The mark before it can't also be between the thousands, so `1.200.-` is unreadable, as `12.50.-` is.
 - **The layout, the column and the decimal mark are guessed.** The page shows its guesses and how the first amounts were read, and each guess can be changed. Where both marks read as many entries, 1.200 is twelve hundred if the list has whole amounts such as 850, and otherwise it's 1.20.
 - **The guess passes over a tax or a balance** when another column holds money. That's a heading whose first word is VAT or Tax, or that has the word Balance, in any case of letters. A word is a run of letters, so VAT_amount is passed over and Taxable isn't. A column holds money if its first 200 rows have a number under a heading that names money (Amount, Total, Gross, Betrag, Montant or Importe), or one with a decimal mark, a sign or a currency. If only taxes and balances hold money, none is passed over. Any column can still be chosen.
 - **Choices last as long as their list.** The layout, the column, the mark and what's set aside outlast any edit or paste that keeps most of the text, and Undo brings them back with it.

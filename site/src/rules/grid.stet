@@ -105,8 +105,10 @@ fn may_be_headings(line: Str) -> Bool {
 }
 
 fn has_loose_comma(line: Str) -> Bool {
+  has_dash = notation.has_dash_for_decimals(line)
   line.size.any_below(
-    at => line[at] == ',' and not (is_digit_at(line, at - 1) and is_digit_at(line, at + 1))
+    at => line[at] == ','
+      and not (is_digit_at(line, at - 1) and (has_dash or is_digit_at(line, at + 1)))
   )
 }
 

@@ -19,8 +19,13 @@ const currency_words = """
 pub fn count_whole_digits(text: Str, mark: DecimalMark) -> Size? {
   claim if result is some(count)
       and text.bytes.find_where(byte => byte is '0'..='9') is some(first)
-      and not numerals.follows_abbreviation(text, first, mark) {
+      and not numerals.follows_abbreviation(text, first, mark)
+      and not numerals.is_dashed(text) {
     count == numerals.whole_digits(text, first, mark)
+  }
+
+  claim if result is some(count) and numerals.is_dashed(text) {
+    count == numerals.digits_of(text).size
   }
 
   claim if numerals.is_plain(text, mark) { result is not none }
@@ -32,6 +37,13 @@ pub fn count_whole_digits(text: Str, mark: DecimalMark) -> Size? {
 
   // The point in "Rs.50" is the currency's, but the one in "Rs -.50" isn't.
   may_end_word = start > 1 and text[start - 2] is 'a'..='z' | 'A'..='Z'
+  prove numerals.is_dashed(text) == numerals.begins_with_dash(after)
+  if cut_dash(after) is some((own_mark, rest)) {
+    if before.ends_with(".") and not may_end_word { return none }
+    if not is_whole(number, own_mark) or not is_decoration(before, rest) { return none }
+    return text.bytes.count(byte => byte.is_digit())
+  }
+
   if (may_end_word or not follows_mark) and is_decoration(before, after) {
     return count_in_number(number, mark)
   }
@@ -44,6 +56,27 @@ pub fn count_whole_digits(text: Str, mark: DecimalMark) -> Size? {
   }
 }
 
+// A dash stands for the decimals in "50.-" and "50,-", which show their own mark. Given what
+// follows the digits, this returns that mark and what follows the dash.
+fn cut_dash(after: Str) -> (DecimalMark, Str)? {
+  claim (result is not none) == numerals.begins_with_dash(after)
+
+  mark: DecimalMark = match after.bytes.first() {
+    some('.') => :point
+    some(',') => :comma
+    else => return none
+  }
+
+  (mark, after[1..].strip_prefix("-") else try after[1..].strip_prefix("–"))
+}
+
+// Whether the text's digits are a whole amount with such a dash, whatever surrounds them.
+pub fn has_dash_for_decimals(text: Str) -> Bool {
+  start = text.bytes.find_where(byte => byte.is_digit()) else return false
+  last = text.bytes.find_last_where(byte => byte.is_digit()) else return false
+  cut_dash(text[last + 1..]) is some((mark, _)) and is_whole(text[start..last + 1], mark)
+}
+
 // Whether the text is an amount or a zero, under either decimal mark.
 pub fn is_number(text: Str) -> Bool {
   DecimalMark.all.any(mark => count_whole_digits(text, mark) is not none)
@@ -52,7 +85,9 @@ pub fn is_number(text: Str) -> Bool {
 // Whether a number has a decimal mark, a sign or a currency, as an invoice's number wouldn't.
 pub fn is_written_as_money(number: Str) -> Bool {
   unicode.trim(number) != unicode.trim_where(number, it => not it.is_digit())
-    or DecimalMark.all.any(mark => number.has(mark.symbol) and count_whole_digits(number, mark) is not none)
+    or DecimalMark.all.any(
+      mark => number.has(mark.symbol) and count_whole_digits(number, mark) is not none
+    )
 }
 
 fn count_in_number(number: Str, mark: DecimalMark) -> Size? {
@@ -61,9 +96,11 @@ fn count_in_number(number: Str, mark: DecimalMark) -> Size? {
 
   (whole, fraction) = number.cut(mark.symbol)
   if fraction is some(decimals) and not is_digits(decimals) { return none }
-  if not is_digits(whole) and not is_grouped(whole, mark) { return none }
+  if not is_whole(whole, mark) { return none }
   whole.bytes.count(byte => byte.is_digit())
 }
+
+fn is_whole(text: Str, mark: DecimalMark) -> Bool { is_digits(text) or is_grouped(text, mark) }
 
 fn is_digits(text: Str) -> Bool {
   not text.is_empty() and text.bytes.all(byte => byte.is_digit())

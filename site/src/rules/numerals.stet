@@ -22,6 +22,16 @@ pub spec fn follows_abbreviation(text: [u8], start: Int, mark: DecimalMark) -> B
     and text[start - 2] is 'a'..='z' | 'A'..='Z'
 }
 
+// As in "50.-" and "1.200,– €", which are whole under either mark.
+pub spec fn is_dashed(text: [u8]) -> Bool {
+  last = text.find_last_where(byte => byte is '0'..='9') else return false
+  begins_with_dash(text[last + 1..])
+}
+
+pub spec fn begins_with_dash(after: [u8]) -> Bool {
+  after.first() is some('.' | ',') and (after[1..].starts_with("-") or after[1..].starts_with("–"))
+}
+
 pub spec fn is_run(text: [u8]) -> Bool {
   text.size > 0 and every byte in text { byte is '0'..='9' }
 }

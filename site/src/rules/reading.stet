@@ -26,8 +26,16 @@ pub fn read(text: Str, mark: DecimalMark) -> Reading {
   claim if result is :amount(found)
       and text.bytes.find_where(byte => byte is '0'..='9') is some(first)
       and text.bytes.find_where(byte => byte is '1'..='9') is some(at)
-      and not numerals.follows_abbreviation(text, first, mark) {
+      and not numerals.follows_abbreviation(text, first, mark)
+      and not numerals.is_dashed(text) {
     found.power == numerals.whole_digits(text, first, mark) - digits_of(text.bytes[..at]).size - 1
+  }
+
+  // With a dash for its decimals it's whole, whichever mark is chosen.
+  claim if result is :amount(found)
+      and text.bytes.find_where(byte => byte is '1'..='9') is some(at)
+      and numerals.is_dashed(text) {
+    found.power == digits_of(text).size - digits_of(text.bytes[..at]).size - 1
   }
 
   // Nothing with a digit from 1 to 9 is ever put down as a zero, and nor is a text with no digits.

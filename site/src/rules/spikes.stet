@@ -17,7 +17,14 @@ const most_together = 20
 pub data Crowd { first_two_digits: Int, count: Int, expected: F64 }
 
 // `together` is empty unless it takes many repeats to explain most of the excess.
-pub data Spike { key digit: Digit, count: Int, expected: F64, causes: List<Repeat>, crowd: Crowd?, together: List<Repeat> = [] }
+pub data Spike {
+  key digit: Digit,
+  count: Int,
+  expected: F64,
+  causes: List<Repeat>,
+  crowd: Crowd?,
+  together: List<Repeat> = [],
+}
 
 pub fn Spike.excess(self) -> F64 { F64(@count) - @expected }
 
