@@ -51,6 +51,9 @@ The proofs are of the functions in rules/, for calls that return. That the page 
 - Proved: all its copies go, and all copies of every other value stay. Tested, set aside, zeros and unreadable add up to the entries.
 - Only tested: that the buttons and checkboxes choose the right values.
 
+**The note names the column and the mark that its figures came from,** whether guessed or chosen.
+- Only tested.
+
 **Pasted amounts are never saved or sent.**
 - Checked by the compiler, from package.stet: no code makes a request or loads an address, and only the first chapter uses storage. It can't read the paste, and the code that can read it can't call that chapter. That doesn't cover links, or the note that you choose to copy.
 - Only tested: that the box tells the browser not to keep its text for restoring tabs, and not to check its spelling. It's up to the browser to obey.

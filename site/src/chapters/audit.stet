@@ -76,7 +76,16 @@ view Result() {
 }
 
 fn copy_note() {
-  if await Clipboard.write(working_paper.write(pasted.tally, pasted.selected, pasted.found)) {
+  source = working_paper.Source {
+    layout: pasted.layout,
+    mark: pasted.mark,
+    column_names: pasted.column_names,
+    column: pasted.column,
+    long_rows: pasted.long_rows,
+  }
+
+  note = working_paper.write(source, pasted.tally, pasted.selected, pasted.found)
+  if await Clipboard.write(note) {
     toasts.show("The note is copied.", kind: :success)
   } else {
     toasts.show("This browser wouldn't copy it.", kind: :error)

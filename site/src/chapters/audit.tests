@@ -98,16 +98,41 @@ test "the copied note has the counts, the verdict with its caution, and each spi
   tab.click("Leave out 7.00")
   tab.click("Copy a note for the audit file")
   lines = (tab.copied() else "").lines().map(line => Text(line))
-  expect lines[2..6] == [
+  expect lines[2..9] == [
+    "Layout: One amount to a line",
+    "Decimal mark: point, as in 1,234.56",
+    "",
     "Tested: 1,150, with any credits counted by their size",
     "Zeros: 1",
     "Unreadable: 2",
     "Set aside: 3. This leaves out every 7.00.",
   ]
-  expect lines[10].starts_with("Doesn't match Benford's law. A mismatch is not proof of fraud.")
+  expect lines[13].starts_with("Doesn't match Benford's law. A mismatch is not proof of fraud.")
   expect lines.count(line => line.lower_ascii().contains("fraud")) == 1
-  expect lines[12].contains("49.00 appears 150 times")
+  expect lines[15].contains("49.00 appears 150 times")
   expect lines.has("Beginning with 4: 246 (expected 111.4)")
+}
+
+// What the copied note has between its title and its counts.
+fn noted_source(tab: BrowserTab) -> Text {
+  tab.click("Copy a note for the audit file")
+  (tab.copied() else "").split_text("\n\n")[1].replace("\n", " | ")
+}
+
+test "the note names the layout, the mark and the column, whether guessed or chosen" {
+  tab = open_tab("/")
+  paste(tab, ["Supplier,Amount,VAT amount", "A,100.00,20.00", "B,250.00,50.00"])
+  (layout, point) = ("Layout: Columns, by commas", "Decimal mark: point, as in 1,234.56")
+  comma = "Decimal mark: comma, as in 1.234,56"
+  expect tab.texts(css(".preview .written")) == ["100.00", "250.00"]
+  expect noted_source(tab) == "{layout} | {point} | Column: Amount, column 2 of 3"
+  tab.type("Column", "VAT amount")
+  expect tab.texts(css(".preview .written")) == ["20.00", "50.00"]
+  expect noted_source(tab) == "{layout} | {point} | Column: VAT amount, column 3 of 3"
+  tab.type("Written as", "1.234,56")
+  expect noted_source(tab) == "{layout} | {comma} | Column: VAT amount, column 3 of 3"
+  tab.type("Layout", "One amount to a line")
+  expect noted_source(tab) == "Layout: One amount to a line | {comma}"
 }
 
 test "the copied note withholds what the page does" {

@@ -206,4 +206,6 @@ test "the page says which lines were joined in well-formed CSV" {
   paste(tab, [text])
   expect tally(tab) == "Tested {tested}, Zeros 0, Unreadable 1"
   expect tab.texts(css(".long-rows")) == [said]
+  tab.click("Copy a note for the audit file")
+  expect (tab.copied() else "").contains("\n{said}\n\nTested: {tested},")
 }

@@ -1,13 +1,25 @@
 // The findings as plain text, for the audit file. It uses the page's own sentences.
 import ./benford
 import ./findings { Findings }
+import ./grid { Layout, Span }
 import ./ledger { Ledger }
+import ./notation { DecimalMark }
 import ./selection { Selection }
 import ./wording
 
-pub fn write(tally: Ledger, selected: Selection, found: Findings) -> Text {
+// How a paste was read, whether by the page's guesses or by the reader's choices.
+pub data Source {
+  layout: Layout,
+  mark: DecimalMark,
+  column_names: List<Text>,
+  column: Size,
+  long_rows: List<Span>,
+}
+
+pub fn write(source: Source, tally: Ledger, selected: Selection, found: Findings) -> Text {
   sections = [
     ["First-digit test"],
+    source_lines(source),
     population(tally, selected),
     wording.checks(found).map(check => "{check.answer()} {check.detail}"),
     conclusion(found),
@@ -15,6 +27,23 @@ pub fn write(tally: Ledger, selected: Selection, found: Findings) -> Text {
   ]
 
   sections.map(lines => lines.join("\n")).join("\n\n")
+}
+
+fn source_lines(source: Source) -> List<Text> {
+  var lines: List<Text> = [
+    "Layout: {source.layout.label}",
+    "Decimal mark: {source.mark.name}, as in {source.mark.example}",
+  ]
+
+  width = source.column_names.size
+  if width > 1 {
+    // A quoted heading may run over several lines.
+    name = source.column_names[source.column].replace("\n", " ")
+    lines.push("Column: {name}, column {source.column + 1} of {width}")
+  }
+
+  if wording.long_rows_sentence(source.long_rows) is some(sentence) { lines.push(sentence) }
+  lines
 }
 
 fn population(tally: Ledger, selected: Selection) -> List<Text> {
