@@ -74,6 +74,12 @@ pub view Compare() {
       <Herd/>
       <div class="stack">
         <Controls/>
+        if @has_own_start and invent.amounts.any(growth.is_tiny) {
+          <p class="muted" role="note">
+            "You have an amount under 0.50. Invoices grow in whole cents, and rounding to cents can "
+            "keep such tiny invoices from spreading evenly."
+          </p>
+        }
         <DigitChart
           counts={@counts}
           label="The thousand"

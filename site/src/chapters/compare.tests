@@ -60,3 +60,16 @@ test "an invented amount's ring is at its own place on the spiral" {
   expect tab.attribute(css(".ring"), "cx") == "109.2"
     and tab.attribute(css(".ring"), "cy") == "36.3"
 }
+
+test "rounding is remarked on only when the thousand start on an amount under 0.50" {
+  (least, remarks) = each(("0.49", 1), ("0.499", 1), ("0.50", 0))
+  tab = open_tab("/")
+  tab.type("Amount 1 of 20", least)
+  tab.press("enter")
+  tab.type("Amount 2 of 20", "300")
+  tab.press("enter")
+  tab.click("On your amounts")
+  expect tab.texts(css("#compare p")).count(text => text.contains("rounding to cents")) == remarks
+  tab.click("All at $95")
+  expect not tab.has_text(css("#compare"), "rounding")
+}

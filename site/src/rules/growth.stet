@@ -22,6 +22,11 @@ pub fn changed(cents: Cents, percent: Int) -> Cents {
   ((cents * (100 + percent) + 50) / 100).clamp(1, most_cents)
 }
 
+// Below this, rounding to cents can keep invoices from spreading evenly.
+const least_even_start: Cents = 50
+
+pub fn is_tiny(amount: Amount) -> Bool { amount < as_amount(least_even_start) }
+
 pub type Rate = Int where 2 <= it <= 30
 
 // The amount in each year, from 100.00 until it has gone three times round the wheel.
