@@ -36,6 +36,18 @@ test "a workbook or a huge file is refused, and what was pasted stays" {
   expect tab.count(css("#audit [role=alert]")) == 0
 }
 
+test "a file of exactly 5 MB opens" {
+  set_time_limit(120s)
+  text = ("12.50" + " ".repeat(4994) + "\n").repeat(1000)
+  expect text.size == 5_000_000
+  tab = open_tab("/")
+  tab.set_frame_rate(2)
+  tab.add_file("year.txt", "text/plain", text.bytes)
+  tab.drop_files("Your amounts", ["year.txt"])
+  expect tally(tab) == "Tested 1,000, Zeros 0, Unreadable 0"
+  expect tab.count(css("#audit [role=alert]")) == 0
+}
+
 test "the reader's list can be got back after an example or Clear has replaced it" {
   tab = open_tab("/")
   paste(tab, ["12", "34"])

@@ -100,6 +100,14 @@ test "a report's title isn't taken for its headings" {
     == "5.00 6.00 ?@1 ?@2"
 }
 
+test "headings are found anywhere in the first 20 rows" {
+  titles = each(0..=20)
+  text = "Report\t\t\n".repeat(titles) + "Who\tAmount\tPaid\nAnn\t5.00\t105.00\nBo\t6.00\t111.00"
+  amounts = if titles < 20 { "5.00 6.00" } else { "105.00 111.00" }
+  unreadable = List.filled_by(titles + 1, i => "?@{i + 1}").join(" ")
+  expect summary(text) == "{amounts} {unreadable}"
+}
+
 test "headings make columns even under a title, or with a year in one of them" {
   expect summary("Sales\nid,total\n1,250.00\n2,300.00\n3,45.00") == "250.00 300.00 45.00 ?@1 ?@2"
   expect summary("id,total 2026\n1,250.00\n2,300.00\n3,45.00") == "250.00 300.00 45.00 ?@1"
