@@ -6,7 +6,7 @@ A page for junior auditors who've been told to check first digits, but not why. 
 2. **Grow** one invoice, by dragging it round the wheel or letting it run.
 3. **Compare** your twenty with a thousand invoices that grow by random percentages.
 4. **Disturb** those with a new currency, a monthly fee and an approval limit, to see what survives.
-5. **Test yours.** Paste amounts or spreadsheet rows, or open a CSV file of up to 5 MB. The page says whether the test suits them, and which repeated values cause the spikes. You can set those aside, and copy a note for the audit file.
+5. **Test yours.** Paste amounts or spreadsheet rows, or open a CSV file of up to 5 MB. The page says whether the test suits them, and which repeated values cause the spikes. You can open the rows behind each finding, see whose they are and what they come to, set repeated values aside, and copy a note for the audit file.
 
 It has no server. The invented twenty are kept in the browser, and pasted amounts are never saved or sent. It's written in Stet, whose pages are experimental, and it has only been tried in Chromium.
 
@@ -58,6 +58,19 @@ The proofs are of the functions in rules/, for calls that return. That the page 
 - Checked by the compiler, from package.stet: no code makes a request or loads an address, and only the first chapter uses storage. It can't read the paste, and the code that can read it can't call that chapter. That doesn't cover links, or the note that you choose to copy.
 - Only tested: that the box tells the browser not to keep its text for restoring tabs, and not to check its spelling. It's up to the browser to obey.
 
+## Following a finding back to its rows
+
+- **Rows open** from a spike, each of its causes, its crowd, its small repeats together, and each line of Repeated values. One table is open at a time. It takes the focus, and Close or Escape gives that back to the button that opened it.
+- **The table has the rows that the figure counted,** in pasted order and in pages. So a spike's rows leave out what's set aside, and a crowd's leave out the spike's causes too. Each row has the line where it begins, and its cells as written under their whole headings.
+- **It follows edits and choices,** and closes when its finding goes. It doesn't come back by itself, even on Undo. A crowd that moves to other digits is another finding. A cause is a repeated value, and a repeated value's rows are there for as long as it repeats, even if it's set aside or there's no verdict.
+- **Copy these rows** copies every page: headings and then rows, with Line first and tabs between cells. A cell with a tab, a quote or a line break is quoted, with its quotes doubled.
+- **A credit** has a minus sign, brackets or CR, and is subtracted once, however many of those it has. The dash in `50.-` isn't a sign.
+- **The table gives its counts of rows and credits, and its net total.** The note gives the net total of all amounts, including any set aside. Totals are exact at any length, and are written as amounts are, with a minus sign if negative.
+- **Names** is any column but the tested one, or None. The guess is the first of those whose heading has the word Supplier, Vendor, Payee or Customer, in any case of letters, and otherwise None. A word is a run of letters, so Vendor_name has one and Suppliers doesn't. If she tests the column that she chose for Names, Names is guessed again.
+- **Names are the same** if they differ only in case of letters or in spaces at their ends. Each is shown without those spaces, as it's first written in its column, even in a row that isn't tested. Empty cells go together as "(no name)".
+- **With the table comes each name's count and net total.** The most rows come first, and ties go by their first row in the table.
+- **A name with over half the rows** of a cause, a crowd or the small repeats gets a sentence at the end of the spike's text, on the page and in the note. It gives the name's count among all that's tested too. The sentences are in the order of their findings, and "(no name)" never gets one.
+
 ## What was decided where the brief is silent
 
 - **The range** is that of the middle 90%, so that a few stray amounts can't widen it. Zeros, unreadable entries and values that are set aside don't count towards the 300.
@@ -75,9 +88,9 @@ The proofs are of the functions in rules/, for calls that return. That the page 
 - **A dash for the decimals,** as in `50.-` or `1.200,–`, makes a whole amount whichever mark is chosen. It's a hyphen or an en dash. The mark before it can't also be between the thousands, so `1.200.-` is unreadable, as `12.50.-` is.
 - **The layout, the column and the decimal mark are guessed.** The page shows its guesses and how the first amounts were read, and each guess can be changed. Where both marks read as many entries, 1.200 is twelve hundred if the list has whole amounts such as 850, and otherwise it's 1.20.
 - **The guess passes over a tax or a balance** when another column holds money. That's a heading whose first word is VAT or Tax, or that has the word Balance, in any case of letters. A word is a run of letters, so VAT_amount is passed over and Taxable isn't. A column holds money if its first 200 rows have a number under a heading that names money (Amount, Total, Gross, Betrag, Montant or Importe), or one with a decimal mark, a sign or a currency. If only taxes and balances hold money, none is passed over. Any column can still be chosen.
-- **Choices last as long as their list.** The layout, the column, the mark and what's set aside outlast any edit or paste that keeps most of the text, and Undo brings them back with it.
+- **Choices last as long as their list.** The layout, the column, Names, the mark and what's set aside outlast any edit or paste that keeps most of the text, and Undo brings them back with it. Choosing a layout has the column and Names guessed again.
 - **Undo** is offered for ten seconds when a button replaces the reader's own list or clears her invented amounts. If it replaces newer ones, that can be undone too.
-- **The copied note says how the paste was read.** Above its counts it gives the layout, the decimal mark and, if there are several columns, the tested one's name and place. If quotes joined lines, it says so as the page does.
+- **The copied note says how the paste was read.** Above its counts it gives the layout, the decimal mark and, if there are several columns, the tested one's name and place, and the same for any Names column. If quotes joined lines, it says so as the page does.
 - **Invoices grow in whole cents.** When the thousand start on the reader's amounts and any is under 0.50, chapter 3 says that rounding can keep such tiny invoices from spreading evenly.
 - **The monthly fee** can be billed by itself, or added to every invoice. The two break the pattern in different ways.
 
