@@ -6,6 +6,7 @@ import ../parts/cloud { Cloud }
 import ../parts/digit_chart { DigitChart }
 import ../parts/verdict_card { VerdictCard }
 import ../rules/scene
+import ../rules/total
 import ../rules/verdict
 import ../rules/wording
 import ../rules/working_paper
@@ -84,7 +85,8 @@ fn copy_note() {
     long_rows: pasted.long_rows,
   }
 
-  note = working_paper.write(source, pasted.tally, pasted.selected, pasted.found)
+  net = total.net(pasted.postings)
+  note = working_paper.write(source, pasted.tally, net, pasted.selected, pasted.found)
   if await Clipboard.write(note) {
     toasts.show("The note is copied.", kind: :success)
   } else {

@@ -98,7 +98,7 @@ test "the copied note has the counts, the verdict with its caution, and each spi
   tab.click("Leave out 7.00")
   tab.click("Copy a note for the audit file")
   lines = (tab.copied() else "").lines().map(line => Text(line))
-  expect lines[2..9] == [
+  expect lines[2..10] == [
     "Layout: One amount to a line",
     "Decimal mark: point, as in 1,234.56",
     "",
@@ -106,11 +106,25 @@ test "the copied note has the counts, the verdict with its caution, and each spi
     "Zeros: 1",
     "Unreadable: 2",
     "Set aside: 3. This leaves out every 7.00.",
+    "Net total: 10,863,608.81",
   ]
-  expect lines[13].starts_with("Doesn't match Benford's law. A mismatch is not proof of fraud.")
+  expect lines[14].starts_with("Doesn't match Benford's law. A mismatch is not proof of fraud.")
   expect lines.count(line => line.lower_ascii().contains("fraud")) == 1
-  expect lines[15].contains("49.00 appears 150 times")
+  expect lines[16].contains("49.00 appears 150 times")
   expect lines.has("Beginning with 4: 246 (expected 111.4)")
+}
+
+test "the note's net total is exact, with or without a verdict" {
+  (text, net) = each(
+    ("0.10\n0.20\n0.005\n9007199254740993.01", "9,007,199,254,740,993.315"),
+    ("1.200,50\n(200,25)", "1,000.25"),
+    ("5\n-7.5\n0\n-x", "-2.50"),
+    ("apples", "0.00"),
+  )
+  tab = open_tab("/")
+  paste(tab, [text])
+  tab.click("Copy a note for the audit file")
+  expect (tab.copied() else "").contains("\nNet total: {net}\n")
 }
 
 // What the copied note has between its title and its counts.

@@ -39,6 +39,7 @@ pub live entries = @cells.entries(@column)
 live likely_mark = ledger.likely_mark(@entries)
 pub live mark = @chosen.mark else @likely_mark
 pub live tally = ledger.tally(@entries, @mark)
+pub live postings = ledger.postings(@entries, @mark)
 pub live all_repeats = repeats.find(@tally.amounts)
 pub live selected = selection.select(@tally.amounts, @all_repeats, @chosen.aside)
 pub live found = findings.examine(@selected.tested)

@@ -1,6 +1,6 @@
 // The ways in which ledgers write an amount, such as "$1,234.50", "(1.234,50 €)" and "12 CR". This
-// only decides whether a text is an amount, and where its decimal mark is. It's strict, so that a
-// date or an invoice number isn't mistaken for one.
+// only decides whether a text is an amount, where its decimal mark is and whether it's a credit.
+// It's strict, so that a date or an invoice number isn't mistaken for one.
 import unicode
 import ./numerals
 
@@ -75,6 +75,16 @@ pub fn has_dash_for_decimals(text: Str) -> Bool {
   start = text.bytes.find_where(byte => byte.is_digit()) else return false
   last = text.bytes.find_last_where(byte => byte.is_digit()) else return false
   cut_dash(text[last + 1..]) is some((mark, _)) and is_whole(text[start..last + 1], mark)
+}
+
+// Whether an amount has a minus sign, brackets or CR. A dash for the decimals isn't a sign.
+pub fn is_credit(amount: Str) -> Bool {
+  start = amount.bytes.find_where(byte => byte.is_digit()) else return false
+  last = amount.bytes.find_last_where(byte => byte.is_digit()) else return false
+  after = amount[last + 1..]
+  (opening, _) = signs_and_word(amount[..start])
+  (closing, suffix) = signs_and_word(if cut_dash(after) is some((_, rest)) { rest } else { after })
+  opening == "-" or closing == "-" or closing == ")" or suffix.ends_with("cr")
 }
 
 // Whether the text is an amount or a zero, under either decimal mark.

@@ -160,6 +160,17 @@ test "a dash for the decimals is a whole amount, whichever mark is chosen" (unit
   }
 }
 
+test "a minus sign, brackets or CR make a credit, and a dash for the decimals doesn't" {
+  credits: List<Text> = ["-#", "−#", "–#", "#-", "(#)", "-£#", "($#)", "(# €)", "# CR", "# EUR CR"]
+  (surround, number) = (each(surrounds), each("50", "1,200.50", ".5", "50.-", "1.200,–"))
+  expect notation.is_credit(surround.replace("#", number)) == credits.has(surround)
+}
+
+test "a credit may be marked twice, or beside its currency" {
+  expect notation.is_credit(each("-50 CR", "(50) cr", "+50Cr", "-50 DR", "$-50", "Rs. -.50"))
+  expect not notation.is_credit(each("50 kr", "50 IDR", "CZK 50", "Fr.50.-", "50,- €"))
+}
+
 test "a cent sign makes any entry unreadable, wherever it stands" (cents: u32, mark: DecimalMark) {
   letters = sim.one_of(surrounds).replace("#", sim.one_of(["{cents}", in_cents(cents)])).char_list()
   for at in 0..=letters.size {

@@ -1,10 +1,15 @@
 // Lists of amounts for the other tests.
 import ./amount { Amount }
+import ./ledger { Entry, Posting }
 import ./reading
 
 pub fn amount(text: Str) -> Amount { reading.amount_of(text) else panic("{text} isn't an amount") }
 
 pub fn copies(text: Str, count: Size) -> List<Amount> { List.filled(count, amount(text)) }
+
+pub fn posted(lines: [Text]) -> List<Posting> {
+  ledger.postings(List.filled_by(lines.size, i => Entry { line: i + 1, text: lines[i] }), :point)
+}
 
 // Amounts that are evenly spaced round four laps of the wheel, from 10 to 100,000.
 pub fn even_lines(count: Size) -> List<Text> {

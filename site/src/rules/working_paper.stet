@@ -5,6 +5,7 @@ import ./grid { Layout, Span }
 import ./ledger { Ledger }
 import ./notation { DecimalMark }
 import ./selection { Selection }
+import ./total { Total }
 import ./wording
 
 // How a paste was read, whether by the page's guesses or by the reader's choices.
@@ -16,11 +17,11 @@ pub data Source {
   long_rows: List<Span>,
 }
 
-pub fn write(source: Source, tally: Ledger, selected: Selection, found: Findings) -> Text {
+pub fn write(source: Source, tally: Ledger, net: Total, selected: Selection, found: Findings) -> Text {
   sections = [
     ["First-digit test"],
     source_lines(source),
-    population(tally, selected),
+    population(tally, selected) + ["Net total: {net.written()}"],
     wording.checks(found).map(check => "{check.answer()} {check.detail}"),
     conclusion(found),
     digit_lines(found),
