@@ -33,6 +33,13 @@ pub fn Spike.share_explained(self, repeats: [Repeat]) -> F64 {
   F64(repeats.sum(repeat => repeat.count - 1)) / @excess()
 }
 
+// A cause is named by itself, so it isn't counted in the crowd as well.
+pub fn Spike.is_in_crowd(self, amount: Amount) -> Bool {
+  amount.first == @digit
+    and @crowd?.first_two_digits == amount.first_two_digits()
+    and @causes.all(cause => cause.amount != amount)
+}
+
 // The claims give README.md's limits as numbers, so that they don't follow a change to the
 // constants.
 pub spec fn is_spike(digit: Digit, counts: Counts) -> Bool {
