@@ -8,7 +8,7 @@ limits site
   // chapters that can read them can't call it.
   nobody may use Http, Nav, Dom.load
   only site/src/chapters/invent may use Storage
-  only site/src/chapters/audit, site/src/chapters/details, site/src/chapters/paste_box may use site/src/chapters/pasted.stet
+  only site/src/chapters/audit, site/src/chapters/details, site/src/chapters/finding_rows, site/src/chapters/paste_box may use site/src/chapters/pasted.stet
   only site/src/app, site/src/chapters/compare may use site/src/chapters/invent.stet
 
 ui site/

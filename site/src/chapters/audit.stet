@@ -7,10 +7,12 @@ import ../parts/digit_chart { DigitChart }
 import ../parts/verdict_card { VerdictCard }
 import ../rules/scene
 import ../rules/total
+import ../rules/trace
 import ../rules/verdict
 import ../rules/wording
 import ../rules/working_paper
 import ./details { Details }
+import ./finding_rows { FindingRows, RowsButton }
 import ./paste_box { PasteBox }
 import ./pasted
 
@@ -25,6 +27,7 @@ pub view Audit() {
       if pasted.entries.is_empty() { <Waiting/> } else { <Result/> }
       if not pasted.selected.tested.is_empty() { <OwnWheel/> }
     </div>
+    <FindingRows/>
     if not pasted.entries.is_empty() { <Details/> }
   </Chapter>
 }
@@ -97,6 +100,10 @@ fn copy_note() {
 view OwnVerdict() {
   <VerdictCard findings={pasted.found}>
     view beside_spike(spike) {
+      for finding in [trace.Finding.spike(spike.digit)] + trace.findings_within(spike)
+          key wording.rows_title(finding) {
+        <RowsButton finding={finding}>{wording.rows_title(finding)}</RowsButton>
+      }
       for cause in spike.causes key cause.amount.written() {
         <button class="small set-aside" on.click={pasted.put_aside(cause.amount, true)}>
           "Set aside {cause.amount.written()}"

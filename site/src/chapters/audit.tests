@@ -1,6 +1,6 @@
 import test_tabs { BrowserTab, css, open_tab, wait }
 import ../pages { bars, dots_by_slice, dots_match_bars, headline, paste, tally }
-import ../rules/samples { even_lines }
+import ../rules/samples { even_lines, three_laps }
 
 with test_tabs
 
@@ -160,8 +160,7 @@ test "the copied note withholds what the page does" {
 
 fn with_twelve_prices(copies: Size) -> List<Text> {
   prices = [505, 515, 525, 535, 545, 555, 565, 575, 585, 595, 5100, 5500]
-  List.filled_by(900, i => 10.0.pow(1.0 + F64(i) / 300.0).to_fixed(2))
-    + prices.flat_map(price => List.filled(copies, "{price}"))
+  three_laps() + prices.flat_map(price => List.filled(copies, "{price}"))
 }
 
 test "many small repeats are named together, on the page and in the note" {

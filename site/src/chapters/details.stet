@@ -3,6 +3,7 @@ import fields
 import extra/data_table { column }
 import ../parts/written { Written }
 import ../rules/ledger { Entry }
+import ./finding_rows { RowsButton }
 import ./pasted
 
 const rows_to_a_page = 6
@@ -31,6 +32,7 @@ view RepeatedValues() {
   live columns = [
     column("amount", "Amount", has_data: false),
     column("times", "Times"),
+    column("rows", "Rows", has_data: false),
     column("aside", "Set aside", has_data: false),
   ]
   live table =
@@ -58,6 +60,12 @@ view RepeatCell(rank: Int, field: Str) {
   match field {
     "amount" => <Written amount={repeat.amount}/>
     "times" => "{repeat.count.with_commas()}"
+    "rows" => <RowsButton
+      finding={:value(repeat.amount)}
+      aria-label="Show the rows of {repeat.amount.written()}"
+    >
+      "Show"
+    </RowsButton>
     else => <input
       type="checkbox"
       aria-label="Leave out {repeat.amount.written()}"

@@ -9,7 +9,7 @@ fn cells(tab: BrowserTab, table: Str) -> Text { tab.texts(css("{table} tbody td"
 test "repeats are listed by how often they appear, and what's left out by its line" {
   tab = open_tab("/")
   paste(tab, ["7", "0.0", "$49", "", "49.00", "tbc", "7.00", "(49)", "490"])
-  expect cells(tab, ".repeats") == "49.00|3||7.00|2|"
+  expect cells(tab, ".repeats") == "49.00|3|Show||7.00|2|Show|"
   expect cells(tab, ".left-out") == "6|tbc|Unreadable|2|0.0|Zero"
   paste(tab, ["1", "2"])
   expect tab.is_visible("No amount appears more than once.")

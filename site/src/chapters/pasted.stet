@@ -25,7 +25,7 @@ pub data Work { text: Text, choices: Choices = Choices {} }
 
 live tidy_text = grid.tidy(@text)
 pub live layout = @chosen.layout else grid.likely_layout(@tidy_text)
-live cells = grid.split(@tidy_text, @layout)
+pub live cells = grid.split(@tidy_text, @layout)
 pub live column_names = @cells.names()
 pub live long_rows = @cells.long_rows()
 

@@ -16,7 +16,7 @@ pub table Layout | label: Str               | separator: Ascii? {
 // The guesses below count what they find in no more than this many rows.
 const sample_size = 200
 
-pub type Grid { rows: List<Row>, shape: Shape }
+pub type Grid { pub readonly rows: List<Row>, shape: Shape }
 
 pub fn Grid.width(self) -> Size { @shape.width }
 
@@ -165,7 +165,7 @@ pub fn Grid.long_rows(self) -> List<Span> {
 // A row that doesn't fit is given whole, in a form that doesn't read as an amount.
 fn Grid.cell_in(self, row: Row, column: Size) -> Text {
   if not @shape.fits(row) { return row.cells.join(" | ") }
-  unquoted(row.cells.get(column)?.trim() else "")
+  unquoted(row.cell(column).trim())
 }
 
 // A CSV file with one column has no separators, but it still quotes an amount such as "1,200".
@@ -174,12 +174,15 @@ fn unquoted(cell: Str) -> Str { cell.strip_prefix("\"")?.strip_suffix("\"") else
 fn Grid.heading(self, column: Size) -> Str { @shape.headings.get(column)?.trim() else "" }
 
 // The columns' headings, or their numbers if they have none.
-pub fn Grid.names(self) -> List<Text> {
+pub fn Grid.whole_names(self) -> List<Text> {
   List.filled_by(@width(), column => {
     heading = @heading(column)
-    if heading.is_empty() { "Column {column + 1}" } else { heading.first_chars(40) }
+    if heading.is_empty() { "Column {column + 1}" } else { heading }
   })
 }
+
+// The same, short enough to choose from.
+pub fn Grid.names(self) -> List<Text> { @whole_names().map(name => name.first_chars(40)) }
 
 // Invoice numbers read as amounts too, so this goes first by a column's heading, and then by how
 // many of its numbers have a decimal mark, a sign or a currency.

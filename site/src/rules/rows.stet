@@ -5,6 +5,9 @@ import ./notation { is_number }
 // Lines are numbered from 1. A row has several only if a quoted cell holds a line break.
 pub data Row { line: Int, last_line: Int, cells: List<Text> }
 
+// A row may leave off its last cells if they're empty.
+pub fn Row.cell(self, column: Size) -> Str { @cells.get(column) else "" }
+
 // Blank lines are passed over, but they keep their line numbers. If the lines are well-formed CSV,
 // `csv_width` is the number of cells in its rows.
 pub fn split(lines: [Str], separator: Ascii?, csv_width: Size? = none) -> List<Row> {

@@ -18,6 +18,42 @@ pub fn even_lines(count: Size) -> List<Text> {
 
 pub fn even(count: Size) -> List<Amount> { even_lines(count).map(line => amount(line)) }
 
+// Evenly spaced amounts from 10 to 10,000, each a 300th of a lap past the last.
+pub fn three_laps() -> List<Text> {
+  List.filled_by(900, i => 10.0.pow(1.0 + F64(i) / 300.0).to_fixed(2))
+}
+
+// A license at 59.00 that two suppliers bill, and a crowd under 5,000 with a price inside it.
+pub fn supplier_ledger(cloudbooks: Size = 100, bolt: Size = 12) -> List<Text> {
+  [Text("Supplier,Amount")]
+    + three_laps().map(line => "Acme,{line}")
+    + List.filled(cloudbooks, "Cloudbooks,59.00")
+    + List.filled(18, "CLOUDBOOKS ,59")
+    + List.filled(2, "Cloudbooks,(59.00)")
+    + List.filled(bolt, "Bolt,59.00")
+    + List.filled_by(100, i => "Harlow,{4900 + i}")
+    + List.filled(30, "Dale,4999.50")
+}
+
+// Twelve prices that each repeat too seldom to be a cause.
+pub fn small_repeats_ledger(heading: Str = "Supplier", name: Str = "Bolt") -> List<Text> {
+  prices = [505, 515, 525, 535, 545, 555, 565, 575, 585, 595, 5100, 5500]
+  ["{heading},Amount"]
+    + three_laps().map(line => "Acme,{line}")
+    + prices.flat_map(price => List.filled(20, "{name},{price}"))
+}
+
+// It has a blank line, a row of two lines, a credit, an empty name and a quote.
+pub const short_ledger = """
+  Invoice,Vendor,Amount,Memo
+  1,Acme,8250.00,Goods
+
+  2,Bolt,12.00,"Two
+  lines"
+  3,ACME,-8250.00,Reversal
+  4,,8250,"12"" pipe"
+  """
+
 // A wide list with just so many amounts for each first digit, no two of them equal.
 pub fn with_counts(counts: [Int]) -> List<Amount> {
   var amounts = List<Amount>()

@@ -2,9 +2,12 @@
 import ./amount { Amount }
 import ./findings { Findings }
 import ./grid { Span }
+import ./ledger { Posting }
 import ./range { Range }
 import ./repeats { Repeat }
 import ./spikes { Spike }
+import ./total
+import ./trace { Finding }
 import ./verdict { Verdict }
 
 pub const caution = "A mismatch is not proof of fraud."
@@ -79,6 +82,21 @@ fn together_sentence(spike: Spike) -> Text {
 fn extent(spike: Spike, repeats: [Repeat]) -> Text {
   explained = spike.share_explained(repeats)
   if explained >= 1.0 { "all" } else if explained > 0.5 { "most" } else { "part" }
+}
+
+pub fn rows_title(finding: Finding) -> Text {
+  match finding {
+    :spike(digit) => "Rows of the spike at {digit}"
+    :value(amount) => "Rows of {amount.written()}"
+    :crowd(_, first_two_digits) => "Rows of the crowd at {first_two_digits}"
+    :small_repeats(digit) => "Rows of the small repeats at {digit}"
+  }
+}
+
+pub fn sums_sentence(rows: [Posting]) -> Text {
+  credits = rows.count(row => row.is_credit)
+  "{rows.size.with_noun("row")}, {credits.with_noun("credit")} and a net total of "
+    + "{total.net(rows).written()}."
 }
 
 fn rounded(count: F64) -> Text { count.to_fixed(0).with_commas() }

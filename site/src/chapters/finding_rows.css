@@ -1,0 +1,11 @@
+/* The bar at the top would hide the title. */
+.sheet { scroll-margin-top: 4rem }
+.row { flex-wrap: nowrap; align-items: start }
+.stack { --gap: 0.6rem; min-width: 0 }
+h3 { font-size: 1.4rem }
+
+/* An amount can be of any length. */
+h3, .sums, .opener { max-width: 100%; min-width: 0; overflow-wrap: anywhere }
+.opener { height: auto; white-space: normal }
+
+.as-written { display: inline-block; width: max-content; max-width: 24rem; white-space: pre-wrap; overflow-wrap: anywhere }
