@@ -1,7 +1,7 @@
 // The test itself, on the reader's own amounts.
 import icons { Icon }
-import widgets/toasts
 import ../parts/chapter { Chapter }
+import ../parts/clipboard
 import ../parts/cloud { Cloud }
 import ../parts/digit_chart { DigitChart }
 import ../parts/verdict_card { VerdictCard }
@@ -90,11 +90,7 @@ fn copy_note() {
 
   net = total.net(pasted.postings)
   note = working_paper.write(source, pasted.tally, net, pasted.selected, pasted.found)
-  if await Clipboard.write(note) {
-    toasts.show("The note is copied.", kind: :success)
-  } else {
-    toasts.show("This browser wouldn't copy it.", kind: :error)
-  }
+  await clipboard.put(note, notice: "The note is copied.")
 }
 
 view OwnVerdict() {

@@ -1,6 +1,6 @@
 /* The bar at the top would hide the title. */
 .sheet { scroll-margin-top: 4rem }
-.row { flex-wrap: nowrap; align-items: start }
+.top { flex-wrap: nowrap; align-items: start }
 .stack { --gap: 0.6rem; min-width: 0 }
 h3 { font-size: 1.4rem }
 

@@ -3,7 +3,9 @@ import fields
 import icons { Icon }
 import page
 import extra/data_table { column }
+import ../parts/clipboard
 import ../rules/ledger { Posting }
+import ../rules/spreadsheet
 import ../rules/trace { Finding }
 import ../rules/wording
 import ./pasted
@@ -59,13 +61,22 @@ view Sheet(title: Str, rows: [Posting]) {
     aria-label={title}
     on.keydown.escape={close()}
   >
-    <div class="row">
+    <div class="row top">
       <h3>{title}</h3>
       <button class="small ghost end" on.click={close()}><Icon name={icons.x}/> "Close"</button>
     </div>
-    <p class="sums">{wording.sums_sentence(rows)}</p>
+    <div class="row">
+      <p class="sums">{wording.sums_sentence(rows)}</p>
+      <button class="small end" on.click={await copy_rows(rows)}>
+        <Icon name={icons.clipboard_copy}/> "Copy these rows"
+      </button>
+    </div>
     <Rows title={title} rows={rows}/>
   </section>
+}
+
+fn copy_rows(rows: [Posting]) {
+  await clipboard.put(spreadsheet.write(pasted.cells, rows), notice: "The rows are copied.")
 }
 
 // `index` is the row's place in pasted.cells.

@@ -113,6 +113,26 @@ test "each kind of credit is subtracted once" {
   expect page_of_cells(tab).starts_with("Line|Column 1|1|50.-|2|+50|3|50 DR|")
 }
 
+test "the rows are copied for a spreadsheet" {
+  tab = open_with([short_ledger])
+  tab.click("Show the rows of 8,250.00")
+  tab.click("Copy these rows")
+  expect tab.copied()
+    == "Line\tInvoice\tVendor\tAmount\tMemo\n2\t1\tAcme\t8250.00\tGoods\n"
+      + "6\t3\tACME\t-8250.00\tReversal\n7\t4\t\t8250\t\"12\"\" pipe\""
+  expect tab.is_visible("The rows are copied.")
+}
+
+test "every page is copied, whichever is shown" {
+  ledger = supplier_ledger()
+  tab = open_with(ledger)
+  tab.click("Rows of 59.00")
+  tab.click(css(".listed button[aria-label='Next page']"))
+  tab.click("Copy these rows")
+  rows = lines_from(902, 1033).map(line => "{line},{ledger[line - 1]}".replace(",", "\t"))
+  expect tab.copied() == "Line\tSupplier\tAmount\n" + rows.join("\n")
+}
+
 test "the table takes the focus, and gives it back when it's closed" {
   tab = open_with([short_ledger])
   tab.press_in("Show the rows of 8,250.00", "enter")
