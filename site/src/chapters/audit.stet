@@ -85,6 +85,7 @@ fn copy_note() {
     mark: pasted.mark,
     column_names: pasted.column_names,
     column: pasted.column,
+    names_column: pasted.names_column,
     long_rows: pasted.long_rows,
   }
 

@@ -133,17 +133,19 @@ fn noted_source(tab: BrowserTab) -> Text {
   (tab.copied() else "").split_text("\n\n")[1].replace("\n", " | ")
 }
 
-test "the note names the layout, the mark and the column, whether guessed or chosen" {
+test "the note names the layout, the mark and the columns, whether guessed or chosen" {
   tab = open_tab("/")
   paste(tab, ["Supplier,Amount,VAT amount", "A,100.00,20.00", "B,250.00,50.00"])
   (layout, point) = ("Layout: Columns, by commas", "Decimal mark: point, as in 1,234.56")
-  comma = "Decimal mark: comma, as in 1.234,56"
+  (comma, names) = ("Decimal mark: comma, as in 1.234,56", "Names: Supplier, column 1 of 3")
   expect tab.texts(css(".preview .written")) == ["100.00", "250.00"]
-  expect noted_source(tab) == "{layout} | {point} | Column: Amount, column 2 of 3"
+  expect noted_source(tab) == "{layout} | {point} | Column: Amount, column 2 of 3 | {names}"
   tab.type("Column", "VAT amount")
   expect tab.texts(css(".preview .written")) == ["20.00", "50.00"]
-  expect noted_source(tab) == "{layout} | {point} | Column: VAT amount, column 3 of 3"
+  expect noted_source(tab) == "{layout} | {point} | Column: VAT amount, column 3 of 3 | {names}"
   tab.type("Written as", "1.234,56")
+  expect noted_source(tab) == "{layout} | {comma} | Column: VAT amount, column 3 of 3 | {names}"
+  tab.type("Names", "None")
   expect noted_source(tab) == "{layout} | {comma} | Column: VAT amount, column 3 of 3"
   tab.type("Layout", "One amount to a line")
   expect noted_source(tab) == "Layout: One amount to a line | {comma}"

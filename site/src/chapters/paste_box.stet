@@ -117,6 +117,15 @@ view ReadingChoices() {
           }
         </select>
       </label>
+      <label>
+        "Names"
+        <select value={pasted.names_column} on.change={pasted.choose_names(value)}>
+          <option value="">"None"</option>
+          for index, name in pasted.column_names key index {
+            if index != pasted.column { <option value="{index}">{name}</option> }
+          }
+        </select>
+      </label>
     }
     <label>
       "Written as"

@@ -1,5 +1,6 @@
 import test_tabs { BrowserTab, css, open_tab, wait }
 import ../pages { paste, tally }
+import ../rules/samples { short_ledger }
 
 with test_tabs
 
@@ -75,6 +76,45 @@ test "Undo brings back the column that was chosen" {
   tab.click("Clear")
   tab.click("Undo")
   expect tab.texts(css(".preview .written")) == ["8.00", "2.00"]
+}
+
+// The choices of Names, with a star on the one that's picked.
+fn names(tab: BrowserTab) -> Text {
+  options = css(".choices label:nth-child(3) option")
+  picked = css(".choices label:nth-child(3) option[value='{tab.value("Names")}']")
+  tab.texts(options).map(it => if [it] == tab.texts(picked) { "*{it}" } else { it }).join(" ")
+}
+
+test "Names is any column but the tested one, and her choice outlasts an edit and an Undo" {
+  tab = open_tab("/")
+  paste(tab, [short_ledger])
+  expect names(tab) == "None Invoice *Vendor Memo"
+  (choice, offered) =
+    each(("Memo", "None Invoice Vendor *Memo"), ("None", "*None Invoice Vendor Memo"))
+  tab.type("Names", choice)
+  tab.paste("Your amounts", "\n5,Cole,7.00,Goods")
+  tab.click("Clear")
+  tab.click("Undo")
+  expect names(tab) == offered
+  paste(tab, [short_ledger])
+  expect names(tab) == "None Invoice *Vendor Memo"
+}
+
+test "Names is guessed again once she tests its column, or chooses a layout" {
+  tab = open_tab("/")
+  paste(tab, [short_ledger])
+  tab.type("Names", "Invoice")
+  tab.type("Column", "Memo")
+  expect names(tab) == "None *Invoice Vendor Amount"
+  tab.type("Column", "Invoice")
+  expect names(tab) == "None *Vendor Amount Memo"
+  tab.type("Column", "Vendor")
+  expect names(tab) == "*None Invoice Amount Memo"
+  tab.type("Names", "Memo")
+  tab.type("Layout", "One amount to a line")
+  expect not tab.is_visible("Names")
+  tab.type("Layout", "Columns, by commas")
+  expect names(tab) == "None Invoice *Vendor Memo" and tab.is_visible("Names")
 }
 
 // Pastes a list, and overrules every guess about it.

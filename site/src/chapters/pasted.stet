@@ -10,10 +10,13 @@ import ../rules/selection
 
 pub var text = ""
 
-// The first three are guessed until the reader chooses.
+type NamesChoice = guessed | nameless | column(Size)
+
+// All but the last are guessed until the reader chooses.
 pub type Choices {
   layout: Layout? = none,
   column: Size? = none,
+  names: NamesChoice = :guessed,
   mark: DecimalMark? = none,
   aside: List<Amount> = [],
 }
@@ -33,6 +36,12 @@ pub live column: Size = if @chosen.column is some(index) and index < @cells.widt
   index
 } else {
   @cells.likely_column()
+}
+
+pub live names_column: Size? = match @chosen.names {
+  :nameless => none
+  :column(index) if index < @cells.width() and index != @column => index
+  else => @cells.likely_names_column(@column)
 }
 
 pub live entries = @cells.entries(@column)
@@ -58,9 +67,17 @@ pub fn replace_work(work: Work) -> Work {
 pub fn choose_layout(layout: Layout) {
   @chosen.layout = layout
   @chosen.column = none
+  @chosen.names = :guessed
 }
 
-pub fn choose_column(column: Size) { @chosen.column = column }
+pub fn choose_column(column: Size) {
+  @chosen.column = column
+  if @chosen.names == :column(column) { @chosen.names = :guessed }
+}
+
+pub fn choose_names(column: Size?) {
+  @chosen.names = if column is some(index) { :column(index) } else { :nameless }
+}
 
 pub fn choose_mark(mark: DecimalMark) { @chosen.mark = mark }
 

@@ -223,8 +223,29 @@ fn names_money(heading: Str) -> Bool {
 }
 
 fn names_tax_or_balance(heading: Str) -> Bool {
-  lower = heading.lower_ascii()
-  words =
-    unicode.split_where(lower, it => not unicode.is_letter(it)).filter(it => not it.is_empty())
+  words = words_of(heading)
   words is ["vat" | "tax", ..] or words.has("balance")
+}
+
+// Guesses which column says whose the amounts are.
+pub fn Grid.likely_names_column(self, tested: Size) -> Size? {
+  claim if result is some(column) { column != tested and column < @width() }
+
+  for column in 0..@width() {
+    if column != tested and names_party(@heading(column)) { return column }
+  }
+
+  none
+}
+
+fn names_party(heading: Str) -> Bool {
+  words_of(heading).any(word => word is "supplier" | "vendor" | "payee" | "customer")
+}
+
+// A word is a run of letters.
+fn words_of(heading: Str) -> List<Text> {
+  unicode
+    .split_where(heading, it => not unicode.is_letter(it))
+    .filter(it => not it.is_empty())
+    .map(it => it.lower_ascii())
 }

@@ -468,3 +468,17 @@ test "an export gives each row's own amount once, whatever its other cells hold"
 
   expect summary(writer.take_text()) == expected + if has_title { "?@1 ?@2" } else { "?@1" }
 }
+
+// The second column is the tested one.
+fn names_guess(headings: Str) -> Size? {
+  split("{headings}\na,5,b,c", :commas).likely_names_column(tested: 1)
+}
+
+test names_guess {
+  "Supplier,Amount,Vendor,Memo"     => some(0)
+  "No,Amount,VENDOR_name,Payee"     => some(2)
+  "No,Customer total,Memo,payee"    => some(3)
+  "No,Amount,Name of the account as it's held by the customer," => some(2)
+  "Suppliers,Amount,VendorName,Who" => none
+  "1,2,3,4"                         => none
+}

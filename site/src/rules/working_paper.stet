@@ -14,6 +14,7 @@ pub data Source {
   mark: DecimalMark,
   column_names: List<Text>,
   column: Size,
+  names_column: Size?,
   long_rows: List<Span>,
 }
 
@@ -36,15 +37,16 @@ fn source_lines(source: Source) -> List<Text> {
     "Decimal mark: {source.mark.name}, as in {source.mark.example}",
   ]
 
-  width = source.column_names.size
-  if width > 1 {
-    // A quoted heading may run over several lines.
-    name = source.column_names[source.column].replace("\n", " ")
-    lines.push("Column: {name}, column {source.column + 1} of {width}")
-  }
-
+  if source.column_names.size > 1 { lines.push("Column: {source.place_of(source.column)}") }
+  if source.names_column is some(column) { lines.push("Names: {source.place_of(column)}") }
   if wording.long_rows_sentence(source.long_rows) is some(sentence) { lines.push(sentence) }
   lines
+}
+
+fn Source.place_of(self, column: Size) -> Text {
+  // A quoted heading may run over several lines.
+  name = @column_names[column].replace("\n", " ")
+  "{name}, column {column + 1} of {@column_names.size}"
 }
 
 fn population(tally: Ledger, selected: Selection) -> List<Text> {
