@@ -2,6 +2,9 @@
 .sheet { scroll-margin-top: 4rem }
 .top { flex-wrap: nowrap; align-items: start }
 .stack { --gap: 0.6rem; min-width: 0 }
+.tables { display: flex; flex-wrap: wrap; gap: 1.25rem 2rem; align-items: start }
+.shares { flex: 1 1 18rem }
+.listed { flex: 2 1 32rem }
 h3 { font-size: 1.4rem }
 
 /* An amount can be of any length. */

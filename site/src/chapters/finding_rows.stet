@@ -1,11 +1,13 @@
-// The rows behind one finding, and what they come to.
+// The rows behind one finding, what they come to and whose they are.
 import fields
 import icons { Icon }
 import page
 import extra/data_table { column }
 import ../parts/clipboard
 import ../rules/ledger { Posting }
+import ../rules/names { Names, Share }
 import ../rules/spreadsheet
+import ../rules/total
 import ../rules/trace { Finding }
 import ../rules/wording
 import ./pasted
@@ -71,7 +73,10 @@ view Sheet(title: Str, rows: [Posting]) {
         <Icon name={icons.clipboard_copy}/> "Copy these rows"
       </button>
     </div>
-    <Rows title={title} rows={rows}/>
+    <div class="tables">
+      if pasted.owners is some(owners) { <Shares owners={owners} rows={rows}/> }
+      <Rows title={title} rows={rows}/>
+    </div>
   </section>
 }
 
@@ -107,5 +112,45 @@ view Cell(index: Size, field: Str) {
     <span class="as-written">{row.cell(at)}</span>
   } else {
     "{row.line.with_commas()}"
+  }
+}
+
+// `rank` is the name's place in the order that they're listed in.
+data Ranked { rank: Size }
+Ranked is fields.Fields
+
+view Shares(owners: Names, rows: [Posting]) {
+  var query = data_table.Query { page_size: rows_to_a_page }
+  live shares = owners.shares(rows)
+  live ranked = List.filled_by(@shares.size, rank => Ranked { rank })
+  live columns = [
+    column("name", "Name", cell_class: "wrap", has_data: false),
+    column("count", "Rows", numeric: true, has_data: false),
+    column("net", "Net total", numeric: true, has_data: false),
+  ]
+  live table =
+    data_table.table(@ranked, row => "{row.rank}", @columns, @query, on.query: @query = value)
+
+  <div class="stack shares">
+    <data_table.Table table={@table} label="Whose they are" cards={false}>
+      view cell(row, field) {
+        if @shares.get(row.rank) is some(share) {
+          <ShareCell owners={owners} share={share} field={field}/>
+        }
+      }
+    </data_table.Table>
+    if @shares.size > rows_to_a_page { <data_table.Footer table={@table} label="Pages of names"/> }
+  </div>
+}
+
+view ShareCell(owners: Names, share: Share, field: Str) {
+  match field {
+    "name" => if owners.name_of(share) is some(name) {
+      {name}
+    } else {
+      <span class="muted">"(no name)"</span>
+    }
+    "count" => "{share.rows.size.with_commas()}"
+    else => "{total.net(share.rows).written()}"
   }
 }

@@ -18,6 +18,8 @@ fn shown(tab: BrowserTab) -> Text {
 
 fn page_of_cells(tab: BrowserTab) -> Text { tab.texts(css(".listed th, .listed td")).join("|") }
 
+fn shares(tab: BrowserTab) -> List<Text> { tab.texts(css(".shares tbody tr")) }
+
 // The lines on every page, from the one that's showing.
 fn all_lines(tab: BrowserTab) -> List<Int> {
   next = css(".listed button[aria-label='Next page']")
@@ -111,6 +113,31 @@ test "each kind of credit is subtracted once" {
   tab.click("Show the rows of 50.00")
   expect shown(tab) == "Rows of 50.00: 8 rows, 5 credits and a net total of -100.00."
   expect page_of_cells(tab).starts_with("Line|Column 1|1|50.-|2|+50|3|50 DR|")
+}
+
+test "each name has its count and net total, the most rows first" {
+  tab = open_with(supplier_ledger())
+  tab.click("Rows of 59.00")
+  expect shares(tab) == ["Cloudbooks 120 6,844.00", "Bolt 12 708.00"]
+  tab.click("Rows of the spike at 5")
+  expect shares(tab) == ["Cloudbooks 120 6,844.00", "Acme 72 146,042.82", "Bolt 12 708.00"]
+}
+
+test "the names follow the choice of Names" {
+  tab = open_with([short_ledger])
+  tab.click("Show the rows of 8,250.00")
+  expect shares(tab) == ["Acme 2 0.00", "(no name) 1 8,250.00"]
+  tab.type("Names", "Memo")
+  expect shares(tab) == ["Goods 1 8,250.00", "Reversal 1 -8,250.00", `12" pipe 1 8,250.00`]
+  tab.type("Names", "None")
+  expect shares(tab) == []
+  expect shown(tab) == "Rows of 8,250.00: 3 rows, 1 credit and a net total of 8,250.00."
+}
+
+test "a name is spelled as in its first row, tested or not, but never as its heading" {
+  tab = open_with(["Customer,Amount", "bolt ,VOID", "CUSTOMER,5", "Bolt,5"])
+  tab.click("Show the rows of 5.00")
+  expect shares(tab) == ["CUSTOMER 1 5.00", "bolt 1 5.00"]
 }
 
 test "the rows are copied for a spreadsheet" {

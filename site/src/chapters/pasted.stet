@@ -4,6 +4,7 @@ import ../rules/edits
 import ../rules/findings
 import ../rules/grid { Layout }
 import ../rules/ledger
+import ../rules/names { Names }
 import ../rules/notation { DecimalMark }
 import ../rules/repeats
 import ../rules/selection
@@ -44,6 +45,7 @@ pub live names_column: Size? = match @chosen.names {
   else => @cells.likely_names_column(@column)
 }
 
+pub live owners = @names_column.map(index => Names(@cells.name_cells(index)))
 pub live entries = @cells.entries(@column)
 live likely_mark = ledger.likely_mark(@entries)
 pub live mark = @chosen.mark else @likely_mark

@@ -147,6 +147,11 @@ pub fn Grid.entries(self, column: Size) -> List<Entry> {
   @rows.map(row => Entry { line: row.line, text: @cell_in(row, column) })
 }
 
+// A cell for every row. The heading's is left empty, since it's nobody's name.
+pub fn Grid.name_cells(self, column: Size) -> List<Text> {
+  @rows.map(row => Text(if row.cells == @shape.headings { "" } else { row.cell(column) }))
+}
+
 pub data Span { line: Int, last_line: Int }
 
 // The rows that take up several lines. The page points them out, in case a quote was misjudged.

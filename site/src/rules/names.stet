@@ -1,0 +1,33 @@
+// Whose the rows are.
+import unicode
+import ./ledger { Posting }
+
+// For each row, `firsts` has the earliest row with the same name, whose spelling is the one shown.
+pub type Names { cells: List<Text>, firsts: List<Size> }
+
+// Takes a cell for every row of the paste.
+pub fn Names.new(take cells: List<Text>) -> Names {
+  var first_by_key = Map<Text, Size>(), firsts = List<Size>()
+  for row, cell in cells {
+    firsts.push(first_by_key.get_or_insert(unicode.name_key(cell), row))
+  }
+
+  Names { cells, firsts }
+}
+
+// One name's rows among those of a finding. `first` is the row where the name is first written.
+pub data Share { first: Size, rows: List<Posting> }
+
+// The most rows come first, and ties go by their first row here.
+pub fn Names.shares(self, rows: [Posting]) -> List<Share> {
+  var shares = List<Share>()
+  for first, own in rows.group_by(it => @firsts[it.row]) { shares.push(Share { first, rows: own }) }
+  shares.sort_by(share => -share.rows.size)
+  shares
+}
+
+// Returns none for the empty cells.
+pub fn Names.name_of(self, share: Share) -> Text? {
+  name = unicode.trim(@cells[share.first])
+  if name.is_empty() { none } else { name }
+}
