@@ -90,12 +90,14 @@ fn copy_note() {
   }
 
   net = total.net(pasted.postings)
-  note = working_paper.write(source, pasted.tally, net, pasted.selected, pasted.found)
+  note =
+    working_paper.write(source, pasted.tally, net, pasted.selected, pasted.found, pasted.endings)
   await clipboard.put(note, notice: "The note is copied.")
 }
 
 view OwnVerdict() {
   <VerdictCard findings={pasted.found}>
+    view after_cause(spike) { "{pasted.endings.get(spike.digit) else ""}" }
     view beside_spike(spike) {
       for finding in [trace.Finding.spike(spike.digit)] + trace.findings_within(spike)
           key wording.rows_title(finding) {

@@ -8,6 +8,7 @@ import ../rules/names { Names }
 import ../rules/notation { DecimalMark }
 import ../rules/repeats
 import ../rules/selection
+import ../rules/wording
 
 pub var text = ""
 
@@ -54,6 +55,12 @@ pub live postings = ledger.postings(@entries, @mark)
 pub live all_repeats = repeats.find(@tally.amounts)
 pub live selected = selection.select(@tally.amounts, @all_repeats, @chosen.aside)
 pub live found = findings.examine(@selected.tested)
+
+// What's added to each spike's text, by its digit.
+pub live endings = Map.of(@found.spikes, spike => (
+  spike.digit,
+  @owners.map(it => wording.whose_sentences(spike, it, @postings, @selected.set_aside)) else "",
+))
 
 pub fn edit_text(text: Str) {
   // What was chosen for one list would silently misread the next.

@@ -5,7 +5,7 @@ import ../rules/verdict { Verdict }
 import ../rules/wording
 
 // The verdict on some amounts, followed by each spike and its cause.
-pub view VerdictCard(findings: Findings, beside_spike: view(Spike), children: view()) {
+pub view VerdictCard(findings: Findings, after_cause: view(Spike), beside_spike: view(Spike), children: view()) {
   <div class="sheet verdict {findings.verdict.name}">
     <div class="summary" role="status">
       <Sign verdict={findings.verdict}/>
@@ -17,7 +17,7 @@ pub view VerdictCard(findings: Findings, beside_spike: view(Spike), children: vi
         <span class="numeral" aria-hidden="true">"{spike.digit}"</span>
         <strong>{wording.spike_title(spike)}</strong>
         <div class="cause">
-          <p>{wording.spike_cause(spike)}</p>
+          <p>{wording.spike_cause(spike)} after_cause(spike)</p>
           beside_spike(spike)
         </div>
       </div>

@@ -31,3 +31,17 @@ pub fn Names.name_of(self, share: Share) -> Text? {
   name = unicode.trim(@cells[share.first])
   if name.is_empty() { none } else { name }
 }
+
+// A large supplier has most of everything, so its count among all that's tested goes with it.
+pub data Majority { name: Text, count: Int, tested_count: Int }
+
+// The name that has over half of some rows. The empty cells aren't one.
+pub fn Names.majority(self, rows: [Posting], tested: [Posting]) -> Majority? {
+  share = try @shares(rows).first()
+  if share.rows.size * 2 <= rows.size { return none }
+  Majority {
+    name: try @name_of(share),
+    count: share.rows.size,
+    tested_count: tested.count(it => @firsts[it.row] == share.first),
+  }
+}

@@ -3,6 +3,7 @@ import ./amount { Amount }
 import ./findings { Findings }
 import ./grid { Span }
 import ./ledger { Posting }
+import ./names { Names }
 import ./range { Range }
 import ./repeats { Repeat }
 import ./spikes { Spike }
@@ -82,6 +83,32 @@ fn together_sentence(spike: Spike) -> Text {
 fn extent(spike: Spike, repeats: [Repeat]) -> Text {
   explained = spike.share_explained(repeats)
   if explained >= 1.0 { "all" } else if explained > 0.5 { "most" } else { "part" }
+}
+
+// What a spike's text ends with: a sentence for each of its findings that's mostly one name's.
+pub fn whose_sentences(spike: Spike, owners: Names, postings: [Posting], set_aside: [Amount]) -> Text {
+  tested = postings.filter(it => not set_aside.has(it.amount))
+  var said = ""
+  for finding in trace.findings_within(spike) {
+    rows = trace.rows_of(finding, postings, set_aside, [spike]) else panic("the spike has it")
+    most = owners.majority(rows, tested) else continue
+
+    // A quoted name may run over several lines.
+    said.add(" {most.name.replace("\n", " ")} has {most.count.with_commas()} of the ")
+    said.add("{rows.size.with_commas()} {whereabouts(finding)}, and ")
+    said.add("{most.tested_count.with_commas()} of all {tested.size.with_commas()} tested.")
+  }
+
+  said
+}
+
+fn whereabouts(finding: Finding) -> Text {
+  match finding {
+    :value(amount) => "at {amount.written()}"
+    :crowd(_, _) => "in the crowd"
+    :small_repeats(_) => "small repeats"
+    :spike(_) => panic("a spike isn't within itself")
+  }
 }
 
 pub fn rows_title(finding: Finding) -> Text {

@@ -1,4 +1,5 @@
 // The findings as plain text, for the audit file. It uses the page's own sentences.
+import ./amount { Digit }
 import ./benford
 import ./findings { Findings }
 import ./grid { Layout, Span }
@@ -18,13 +19,14 @@ pub data Source {
   long_rows: List<Span>,
 }
 
-pub fn write(source: Source, tally: Ledger, net: Total, selected: Selection, found: Findings) -> Text {
+// `endings` has what the page adds to each spike's text, by its digit.
+pub fn write(source: Source, tally: Ledger, net: Total, selected: Selection, found: Findings, endings: Map<Digit, Text>) -> Text {
   sections = [
     ["First-digit test"],
     source_lines(source),
     population(tally, selected) + ["Net total: {net.written()}"],
     wording.checks(found).map(check => "{check.answer()} {check.detail}"),
-    conclusion(found),
+    conclusion(found, endings),
     digit_lines(found),
   ]
 
@@ -64,10 +66,13 @@ fn population(tally: Ledger, selected: Selection) -> List<Text> {
   lines
 }
 
-fn conclusion(found: Findings) -> List<Text> {
+fn conclusion(found: Findings, endings: Map<Digit, Text>) -> List<Text> {
   var lines: List<Text> = ["{wording.headline(found.verdict)}. {wording.advice(found.verdict)}"]
   if wording.statistics(found) is some(figures) { lines.push(figures) }
-  lines + found.spikes.map(spike => "{wording.spike_title(spike)} {wording.spike_cause(spike)}")
+  lines + found.spikes.map(spike => {
+    ending = endings.get(spike.digit) else ""
+    "{wording.spike_title(spike)} {wording.spike_cause(spike)}{ending}"
+  })
 }
 
 fn digit_lines(found: Findings) -> List<Text> {
