@@ -54,10 +54,16 @@ test "the supplier example's two spikes are traced to their repeated values" {
   tab = open_tab("/")
   tab.set_frame_rate(4)
   tab.click("A year of supplier invoices")
-  expect tally(tab) == "Tested 1,187, Zeros 7, Unreadable 4"
+
+  // The headings are one of the unreadable entries.
+  expect tally(tab) == "Tested 1,187, Zeros 7, Unreadable 5"
   expect tab.has_text(css("#audit .advice"), "A mismatch is not proof of fraud.")
   expect tab.texts(css("#audit .callout")) == ["59.00 × 132", "850.00 × 52"]
   expect tab.has_text(css("#audit .spike.digit-5"), "59.00 appears 132 times")
+  expect spike_text(tab, 8)
+    .ends_with(" Spotless Cleaning has 52 of the 52 at 850.00, and 52 of all 1,187 tested.")
+  tab.click("Rows of 850.00")
+  expect tab.texts(css(".listed th")) == ["Line", "Date", "Invoice", "Supplier", "Amount"]
   tab.click("Sales, in euros")
   wait(2s)
   expect headline(tab, "audit") == "Close to Benford's law"

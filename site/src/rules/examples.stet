@@ -1,5 +1,6 @@
 // Made-up lists to try, for a reader who has no ledger to hand.
 import random
+import time
 import ./growth { Cents }
 
 pub table Example | label: Str {
@@ -28,8 +29,32 @@ fn written(cents: Cents) -> Text { growth.as_amount(cents).written() }
 
 fn in_euros(cents: Cents) -> Text { written(cents).replace(",", " ").replace(".", ",") + " €" }
 
-// A software license and a cleaning contract are hidden among grown invoices and the usual litter.
+const suppliers: List<Text> = [
+  "Alder Freight", "Birchwood Timber", "Corvid Print", "Dunmore Steel", "Elm Street Catering",
+  "Fenwick Tools", "Garnet Packaging", "Holt Electrical",
+]
+
+// Rows as they'd come from a spreadsheet, spread evenly over a year.
 fn supplier_lines() -> List<Text> {
+  amounts = supplier_amounts()
+  new_year = time.Date.parse("2026-01-01") else panic("it's a date")
+  var rng = random.new(5), lines: List<Text> = ["Date\tInvoice\tSupplier\tAmount"]
+  for index, amount in amounts {
+    date = new_year.plus_days(index * 365 / amounts.size) else panic("it's in the same year")
+    supplier = match amount {
+      "59.00" if rng.below(10) > 0 => "Cloudbooks"
+      "850.00" => "Spotless Cleaning"
+      else => suppliers[rng.below(suppliers.size)]
+    }
+
+    lines.push("{date}\tINV-{1001 + index}\t{supplier}\t{amount}")
+  }
+
+  lines
+}
+
+// A software license and a cleaning contract are hidden among grown invoices and the usual litter.
+fn supplier_amounts() -> List<Text> {
   var lines = grown(250_00, seed: 4).map(cents => written(cents))
   for (text, count) in [("59.00", 132), ("850.00", 52), ("0.00", 7), ("(120.00)", 3), ("VOID", 2)] {
     lines.append(List.filled(count, Text(text)))
