@@ -1,11 +1,12 @@
-/* The bar at the top would hide the title. */
-.sheet { scroll-margin-top: 4rem }
+/* The tables' rows have the page's color, and the bar at the top mustn't hide the title. */
+.sheet { background: none; scroll-margin-top: 4rem }
 .top { flex-wrap: nowrap; align-items: start }
 .stack { --gap: 0.6rem; min-width: 0 }
-.tables { display: flex; flex-wrap: wrap; gap: 1.25rem 2rem; align-items: start }
+.tables { display: flex; flex-wrap: wrap; gap: 1.25rem 3.5rem; align-items: start }
 .shares { flex: 1 1 18rem }
 .listed { flex: 2 1 32rem }
 h3 { font-size: 1.4rem }
+h4 { margin: 0; font-size: 1rem }
 
 /* An amount can be of any length. */
 h3, .sums, .opener { max-width: 100%; min-width: 0; overflow-wrap: anywhere }

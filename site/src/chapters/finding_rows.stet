@@ -74,8 +74,8 @@ view Sheet(title: Str, rows: [Posting]) {
       </button>
     </div>
     <div class="tables">
-      if pasted.owners is some(owners) { <Shares owners={owners} rows={rows}/> }
       <Rows title={title} rows={rows}/>
+      if pasted.owners is some(owners) { <Shares owners={owners} rows={rows}/> }
     </div>
   </section>
 }
@@ -98,6 +98,7 @@ view Rows(title: Str, rows: [Posting]) {
     data_table.table(@listed, row => "{row.index}", @columns, @query, on.query: @query = value)
 
   <div class="stack listed">
+    <h4>"As they were pasted"</h4>
     <data_table.Table table={@table} label={title} cards={false}>
       view cell(row, field) { <Cell index={row.index} field={field}/> }
     </data_table.Table>
@@ -132,6 +133,7 @@ view Shares(owners: Names, rows: [Posting]) {
     data_table.table(@ranked, row => "{row.rank}", @columns, @query, on.query: @query = value)
 
   <div class="stack shares">
+    <h4>"Whose they are"</h4>
     <data_table.Table table={@table} label="Whose they are" cards={false}>
       view cell(row, field) {
         if @shares.get(row.rank) is some(share) {

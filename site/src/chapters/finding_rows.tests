@@ -179,4 +179,9 @@ test "the table comes into view, and fits a phone" {
   wait(1s)
   expect 48.0 <= tab.bounding_box(css("#finding-rows")).y <= 100.0
   expect not tab.overflows_horizontally(css("html"))
+
+  // The buttons in Repeated values don't push its last column off the screen.
+  tab.click("A year of supplier invoices")
+  heading = tab.bounding_box(css(".repeats th:last-child"))
+  expect heading.x + heading.width <= 340.0
 }

@@ -57,10 +57,13 @@ pub live selected = selection.select(@tally.amounts, @all_repeats, @chosen.aside
 pub live found = findings.examine(@selected.tested)
 
 // What's added to each spike's text, by its digit.
-pub live endings = Map.of(@found.spikes, spike => (
-  spike.digit,
-  @owners.map(it => wording.whose_sentences(spike, it, @postings, @selected.set_aside)) else "",
-))
+pub live endings = Map.of(
+  @found.spikes,
+  spike => (
+    spike.digit,
+    @owners.map(it => wording.whose_sentences(spike, it, @postings, @selected.set_aside)) else "",
+  ),
+)
 
 pub fn edit_text(text: Str) {
   // What was chosen for one list would silently misread the next.

@@ -5,7 +5,12 @@ import ../rules/verdict { Verdict }
 import ../rules/wording
 
 // The verdict on some amounts, followed by each spike and its cause.
-pub view VerdictCard(findings: Findings, after_cause: view(Spike), beside_spike: view(Spike), children: view()) {
+pub view VerdictCard(
+  findings: Findings,
+  after_cause: view(Spike),
+  beside_spike: view(Spike),
+  children: view(),
+) {
   <div class="sheet verdict {findings.verdict.name}">
     <div class="summary" role="status">
       <Sign verdict={findings.verdict}/>

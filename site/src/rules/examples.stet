@@ -30,15 +30,15 @@ fn written(cents: Cents) -> Text { growth.as_amount(cents).written() }
 fn in_euros(cents: Cents) -> Text { written(cents).replace(",", " ").replace(".", ",") + " €" }
 
 const suppliers: List<Text> = [
-  "Alder Freight", "Birchwood Timber", "Corvid Print", "Dunmore Steel", "Elm Street Catering",
+  "Alder Freight", "Birchwood Timber", "Corvid Print", "Dunmore Steel", "Elm Catering",
   "Fenwick Tools", "Garnet Packaging", "Holt Electrical",
 ]
 
-// Rows as they'd come from a spreadsheet, spread evenly over a year.
+// The rows are spread evenly over a year. Tabs would push their amounts out of sight in the box.
 fn supplier_lines() -> List<Text> {
   amounts = supplier_amounts()
   new_year = time.Date.parse("2026-01-01") else panic("it's a date")
-  var rng = random.new(5), lines: List<Text> = ["Date\tInvoice\tSupplier\tAmount"]
+  var rng = random.new(5), lines: List<Text> = ["Date;Invoice;Supplier;Amount"]
   for index, amount in amounts {
     date = new_year.plus_days(index * 365 / amounts.size) else panic("it's in the same year")
     supplier = match amount {
@@ -47,7 +47,7 @@ fn supplier_lines() -> List<Text> {
       else => suppliers[rng.below(suppliers.size)]
     }
 
-    lines.push("{date}\tINV-{1001 + index}\t{supplier}\t{amount}")
+    lines.push("{date};INV-{1001 + index};{supplier};{amount}")
   }
 
   lines

@@ -86,11 +86,16 @@ fn extent(spike: Spike, repeats: [Repeat]) -> Text {
 }
 
 // What a spike's text ends with: a sentence for each of its findings that's mostly one name's.
-pub fn whose_sentences(spike: Spike, owners: Names, postings: [Posting], set_aside: [Amount]) -> Text {
+pub fn whose_sentences(
+  spike: Spike,
+  owners: Names,
+  postings: [Posting],
+  set_aside: [Amount],
+) -> Text {
   tested = postings.filter(it => not set_aside.has(it.amount))
   var said = ""
   for finding in trace.findings_within(spike) {
-    rows = trace.rows_of(finding, postings, set_aside, [spike]) else panic("the spike has it")
+    rows = trace.rows_of(finding, postings, set_aside, [copy spike]) else panic("the spike has it")
     most = owners.majority(rows, tested) else continue
 
     // A quoted name may run over several lines.

@@ -20,7 +20,14 @@ pub data Source {
 }
 
 // `endings` has what the page adds to each spike's text, by its digit.
-pub fn write(source: Source, tally: Ledger, net: Total, selected: Selection, found: Findings, endings: Map<Digit, Text>) -> Text {
+pub fn write(
+  source: Source,
+  tally: Ledger,
+  net: Total,
+  selected: Selection,
+  found: Findings,
+  endings: Map<Digit, Text>,
+) -> Text {
   sections = [
     ["First-digit test"],
     source_lines(source),
