@@ -19,6 +19,15 @@ pub type Findings {
   // The count and the range that the page shows are the ones that the verdict went by.
   claim @verdict.is_withheld() == (@counts.total() < 300 or not (@middle?.is_wide() else false))
 
+// Each count in a spike's text is true of the amounts that were tested.
+pub spec fn has_true_figures(spike: Spike, amounts: [Amount]) -> Bool {
+  spike.count == amounts.count(amount => amount.first == spike.digit)
+    and spikes.has_true_crowd(spike, amounts)
+    and (every cause in spike.causes { cause.count == amounts.count_of(cause.amount) >= 2 })
+    and (every repeat in spike.together { repeat.count == amounts.count_of(repeat.amount) >= 2 })
+    and spike.together.all_distinct(repeat => repeat.amount)
+}
+
 pub fn examine(amounts: [Amount]) -> Findings {
   claim result.verdict == verdict.judge(amounts)
   claim result.counts == benford.count(amounts) and result.repeats == repeats.find(amounts)
@@ -51,14 +60,22 @@ pub fn examine(amounts: [Amount]) -> Findings {
     }
   }
 
+  claim every spike in result.spikes { has_true_figures(spike, amounts) }
+
   counts = benford.count(amounts)
   repeated = repeats.find(amounts)
   judged = verdict.judge(amounts)
+  prove repeated.all_distinct(it => it.amount)
+  found = if judged.is_withheld() { List<Spike>() } else { spikes.find(amounts, counts, repeated) }
+  prove every spike in found { spike.together.all_distinct(it => it.amount) } by {
+    spikes.pooled_once(spike, repeated)
+  }
+
   Findings {
     counts,
     middle: range.middle_range(amounts),
     verdict: judged,
-    spikes: if judged.is_withheld() { [] } else { spikes.find(amounts, counts, repeated) },
+    spikes: found,
     repeats: repeated,
   }
 }

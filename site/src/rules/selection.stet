@@ -18,6 +18,7 @@ pub fn select(amounts: [Amount], repeated: [Repeat], chosen: [Amount]) -> Select
       == if result.set_aside.has(amount) { 0 } else { amounts.count_of(amount) }
   }
 
+  claim result.tested == amounts.filter(amount => not result.set_aside.has(amount))
   claim result.set_aside_count == amounts.count(amount => result.set_aside.has(amount))
   claim result.tested.size + result.set_aside_count == amounts.size
 

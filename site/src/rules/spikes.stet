@@ -70,6 +70,21 @@ pub spec fn is_pooled(spike: Spike, repeats: [Repeat]) -> Bool {
   if is_named { spike.together == top } else { spike.together.is_empty() }
 }
 
+// No value is named twice among the small repeats.
+pub proof fn pooled_once(spike: Spike, repeats: [Repeat]) {
+  require is_pooled(spike, repeats) and repeats.all_distinct(it => it.amount)
+  claim spike.together.all_distinct(it => it.amount)
+
+  prove repeats
+    .filter(it => it.amount.first == spike.digit and it.count >= 5)
+    .all_distinct(it => it.amount)
+}
+
+pub spec fn has_true_crowd(spike: Spike, amounts: [Amount]) -> Bool {
+  crowd = spike.crowd else return true
+  crowd.count == amounts.count(amount => spike.is_in_crowd(amount))
+}
+
 // The largest comes first.
 pub fn find(amounts: [Amount], counts: Counts, repeats: [Repeat]) -> List<Spike> {
   claim every digit: Digit {
@@ -79,6 +94,7 @@ pub fn find(amounts: [Amount], counts: Counts, repeats: [Repeat]) -> List<Spike>
   claim result.all_distinct(spike => spike.digit)
   claim every spike in result { is_explained(spike, counts, repeats) }
   claim every spike in result { is_pooled(spike, repeats) }
+  claim every spike in result { has_true_crowd(spike, amounts) }
   claim every spike in result { F64(spike.count) > spike.expected }
 
   standing_out = benford.digits.filter(digit => stands_out(digit, counts))
@@ -105,6 +121,7 @@ fn stands_out(digit: Digit, counts: Counts) -> Bool {
 fn explain(digit: Digit, amounts: [Amount], counts: Counts, repeats: [Repeat]) -> Spike {
   claim result.digit == digit and is_explained(result, counts, repeats)
   claim is_pooled(result, repeats)
+  claim has_true_crowd(result, amounts)
 
   excess = counts.excess(digit)
   var causes = repeats.filter(repeat => repeat.amount.first == digit and matters(repeat, excess))
@@ -129,6 +146,8 @@ fn matters(repeat: Repeat, excess: F64) -> Bool {
 }
 
 fn densest_crowd(digit: Digit, amounts: [Amount], total: Int) -> Crowd {
+  claim result.count == amounts.count(it => it.first_two_digits() == result.first_two_digits)
+
   crowds = List.filled_by(10, second => crowd_at(digit * 10 + second, amounts, total))
   crowds.max_by(crowd => crowd.count - crowd.expected.to_int_clamped(0, max(total, 0)))
     else panic("there are ten")
