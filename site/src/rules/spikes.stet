@@ -74,10 +74,6 @@ pub spec fn is_pooled(spike: Spike, repeats: [Repeat]) -> Bool {
 pub proof fn pooled_once(spike: Spike, repeats: [Repeat]) {
   require is_pooled(spike, repeats) and repeats.all_distinct(it => it.amount)
   claim spike.together.all_distinct(it => it.amount)
-
-  prove repeats
-    .filter(it => it.amount.first == spike.digit and it.count >= 5)
-    .all_distinct(it => it.amount)
 }
 
 pub spec fn has_true_crowd(spike: Spike, amounts: [Amount]) -> Bool {

@@ -40,15 +40,12 @@ pub fn net(postings: [Posting]) -> Total {
   claim result.top >= 0 and every digit in result.digits { 0 <= digit <= 9 }
 
   var decimals: Size = 0, whole_size: Size = 0
-  for at, posting in postings {
-    invariant every it in postings[..at] { it.amount.rest.size - it.amount.power <= decimals }
-
+  for posting in postings {
     decimals = max(decimals, posting.amount.rest.size - posting.amount.power)
     whole_size = max(whole_size, posting.amount.power + 1)
   }
 
   var columns = List.filled(decimals + whole_size, 0)
-  proof worth_of_zeros(columns)
   for at, posting in postings {
     invariant worth(columns) == postings[..at].sum(it => units(it, decimals))
 
@@ -68,14 +65,6 @@ fn add(edit columns: [Int], posting: Posting, decimals: Size) {
 
   amount = posting.amount
   for at in 0..amount.rest.size + 1 {
-    invariant worth(columns)
-      == worth(old columns)
-        + if posting.is_credit {
-          -digits_worth(amount, at, decimals)
-        } else {
-          digits_worth(amount, at, decimals)
-        }
-
     (digit, place) = (digit_at(amount, at), decimals + amount.power - at)
     spec before = columns
     columns[place] += if posting.is_credit { -digit } else { digit }
@@ -96,6 +85,8 @@ fn carried(columns: [Int]) -> (List<Int>, Int) {
   var digits = List<Int>(), carry = 0
   for at, column in columns {
     invariant digits.size == at and 0 <= worth(digits) < pow10(at)
+
+    // The digits so far and the carry are worth what the columns so far were.
     invariant worth(digits) + carry * pow10(at) == worth(columns[..at])
 
     digits.push((column + carry).floor_mod(10))
@@ -120,13 +111,6 @@ pub fn Total.written(self) -> Text {
   }
 }
 
-proof fn worth_of_zeros(columns: [Int]) {
-  require every column in columns { column == 0 }
-  claim worth(columns) == 0
-
-  if columns.size > 0 { worth_of_zeros(columns[..columns.size - 1]) }
-}
-
 proof fn worth_negated(columns: [Int], negated: [Int]) {
   require negated.size == columns.size and every i, column in columns { negated[i] == -column }
   claim worth(negated) == -worth(columns)
@@ -142,9 +126,5 @@ proof fn worth_changed(before: [Int], after: [Int], place: Int) {
   claim worth(after) == worth(before) + (after[place] - before[place]) * pow10(place)
 
   last = before.size - 1
-  if place < last {
-    worth_changed(before[..last], after[..last], place)
-  } else {
-    prove before[..last] == after[..last]
-  }
+  if place < last { worth_changed(before[..last], after[..last], place) }
 }
