@@ -1,6 +1,6 @@
 import test_tabs { BrowserTab, css, open_tab, wait }
 import ../pages { headline, paste }
-import ../rules/samples { short_ledger, small_repeats_ledger, supplier_ledger }
+import ../rules/samples { even_lines, short_ledger, small_repeats_ledger, supplier_ledger }
 
 with test_tabs
 
@@ -138,6 +138,39 @@ test "a name is spelled as in its first row, tested or not, but never as its hea
   tab = open_with(["Customer,Amount", "bolt ,VOID", "CUSTOMER,5", "Bolt,5"])
   tab.click("Show the rows of 5.00")
   expect shares(tab) == ["CUSTOMER 1 5.00", "bolt 1 5.00"]
+}
+
+test "both tables follow when rows go from under their last pages, or another column is tested" {
+  rows = List.filled_by(25, i => "N{i},5,{if i < 2 { 5 } else { 70 + i }}")
+  tab = open_with([Text("Payee,Amount,Fee")] + rows)
+  tab.click("Show the rows of 5.00")
+  for part in [".listed", ".shares", ".listed", ".shares"] {
+    tab.click(css("{part} button[aria-label='Next page']"))
+  }
+
+  change(tab, "\n" + rows[12..].join("\n"), "")
+  expect all_lines(tab) == [12, 13] and shares(tab) == ["N10 1 5.00", "N11 1 5.00"]
+  tab.type("Column", "Fee")
+  expect all_lines(tab) == [2, 3] and shares(tab) == ["N0 1 5.00", "N1 1 5.00"]
+  tab.click("Clear")
+  tab.click("Undo")
+  expect shown(tab) == ""
+}
+
+test "a 5 MB file opens its rows, with a different name in every one" {
+  set_time_limit(120s)
+  amounts = even_lines(25_000).flat_map(line => [line, "59.00"].list())
+  rows = List.filled_by(50_000, i => "Supplier {i},{amounts[i]},".pad_end(99, 'x'))
+  text = "Supplier,Amount,Memo\n{rows.join("\n")}"[..5_000_000]
+  tab = open_tab("/")
+  tab.set_frame_rate(2)
+  tab.add_file("year.csv", "text/csv", text.bytes)
+  tab.drop_files("Your amounts", ["year.csv"])
+  tab.click("Rows of 59.00")
+  expect shown(tab) == "Rows of 59.00: 25,000 rows, 0 credits and a net total of 1,475,000.00."
+  expect tab.has_text(css(".shares"), "1–10 of 25,000")
+  tab.click("Copy these rows")
+  expect (tab.copied() else "").lines().size == 25_001
 }
 
 test "the rows are copied for a spreadsheet" {
