@@ -44,18 +44,29 @@ The proofs are of the functions in rules/, for calls that return. That the page 
 - Only tested: that the rest of the page and the copied note don't use the word otherwise.
 
 **Repeated values are counted correctly, and spikes are traced to them.**
-- Proved: every amount that appears twice or more is listed just once with its true count, the most frequent first. Given a verdict, the spikes are exactly the digits that pass the limits below, and each is more common than the law expects. A spike's causes are the most frequent repeats of its digit that qualify, up to three. Small repeats are named together just when the rule below says so. Every value that's named, singly or together, has the spike's digit and its true count among the amounts tested.
-- Only tested: the formulas for a digit's expected count, excess and standard deviations, and for the share that repeats explain, with lists on each side of every limit. So are the order of the spikes, the crowds, the wording of a cause, and that different spellings of an amount are taken as equal.
+- Proved: every amount that appears twice or more is listed just once with its true count, the most frequent first. Given a verdict, the spikes are exactly the digits that pass the limits below, and each is more common than the law expects. A spike's causes are the most frequent repeats of its digit that qualify, up to three. Small repeats are named together just when the rule below says so. Every value that's named, singly or together, has the spike's digit and its true count among the amounts tested. A crowd's count is true too.
+- Only tested: the formulas for a digit's expected count, excess and standard deviations, and for the share that repeats explain, with lists on each side of every limit. So are the order of the spikes, which crowd is named, the wording of a cause, and that different spellings of an amount are taken as equal.
 
 **Setting a value aside takes out that value alone.**
 - Proved: all its copies go, and all copies of every other value stay. Tested, set aside, zeros and unreadable add up to the entries.
 - Only tested: that the buttons and checkboxes choose the right values.
 
+**A finding's rows are exactly those that it counted, each once, with its own line and cells.**
+- Proved: each amount is traced to an entry of its own, which has its row's line. A finding's rows are those whose amounts belong to it, each once and in pasted order. A spike, each of its causes, its crowd and its small repeats have just as many rows as their figures say. A value has rows exactly when it repeats.
+- Only tested: the lines and cells that the table shows and copies, its pages, and that it closes when its finding goes.
+
+**Totals are exact, and the names' counts and totals add up to the table's.**
+- Proved: a net total is the sum of its amounts with each credit subtracted once, at any length and with no rounding. Each name is listed once with just its own rows, the most rows first, and their counts and sums add up to the table's. Each row goes under the first spelling of its name. A name that's picked for a sentence has over half the rows and isn't empty, and its two counts are its own.
+- Only tested: which entries are credits, how a total is written, which spellings are one name, the order of ties, the guess at Names, and that each sentence is there when it's due and has the right words.
+
+**Names and signs never change a first digit, a count or a verdict.**
+- Only tested, beyond what's proved of first digits above. The test is given the amounts' sizes alone.
+
 **The note names the column and the mark that its figures came from,** whether guessed or chosen.
 - Only tested.
 
 **Pasted amounts are never saved or sent.**
-- Checked by the compiler, from package.stet: no code makes a request or loads an address, and only the first chapter uses storage. It can't read the paste, and the code that can read it can't call that chapter. That doesn't cover links, or the note that you choose to copy.
+- Checked by the compiler, from package.stet: no code makes a request or loads an address, and only the first chapter uses storage. It can't read the paste, and the code that can read it can't call that chapter. That doesn't cover links, or the note and the rows that you choose to copy.
 - Only tested: that the box tells the browser not to keep its text for restoring tabs, and not to check its spelling. It's up to the browser to obey.
 
 ## Following a finding back to its rows
@@ -67,7 +78,7 @@ The proofs are of the functions in rules/, for calls that return. That the page 
 - **A credit** has a minus sign, brackets or CR, and is subtracted once, however many of those it has. The dash in `50.-` isn't a sign.
 - **The table gives its counts of rows and credits, and its net total.** The note gives the net total of all amounts, including any set aside. Totals are exact at any length, and are written as amounts are, with a minus sign if negative.
 - **Names** is any column but the tested one, or None. The guess is the first of those whose heading has the word Supplier, Vendor, Payee or Customer, in any case of letters, and otherwise None. A word is a run of letters, so Vendor_name has one and Suppliers doesn't. If she tests the column that she chose for Names, Names is guessed again.
-- **Names are the same** if they differ only in case of letters or in spaces at their ends. Each is shown without those spaces, as it's first written in its column, even in a row that isn't tested. Empty cells go together as "(no name)".
+- **Names are the same** if they differ only in case of letters or in spaces at their ends. So Straße is STRASSE, and é is the same typed as one character or two. Each is shown without those spaces, as it's first written in its column, even in a row that isn't tested. Empty cells go together as "(no name)".
 - **With the table comes each name's count and net total.** The most rows come first, and ties go by their first row in the table.
 - **A name with over half the rows** of a cause, a crowd or the small repeats gets a sentence at the end of the spike's text, on the page and in the note. It gives the name's count among all that's tested too. The sentences are in the order of their findings, and "(no name)" never gets one.
 
@@ -107,8 +118,11 @@ The page gives no warning of the rest.
 - Excel's `$ -` is unreadable, and not a zero.
 - A reference such as `R-1042` is read as rand.
 - Currencies aren't told apart, so $50 repeats €50.
-- A row of totals counts as an amount.
+- A row of totals counts as an amount, and so it's in the net total too.
+- Only one dash stands for the decimals, straight after the digits and their mark. Any other is a minus sign, so `50.--` and `50 Fr.-` are credits.
+- A ditto mark under Names is a name of its own.
+- Cells are copied as written, so a spreadsheet may run one such as `=A1` as a formula.
 
 ## Stet's parts
 
-The page uses the look, icons, toasts, uploads and extra/data_table. It leaves out the combobox, since the invented amounts have no options to pick from and may repeat, and extra/zoomable, since a drag on the wheel turns its hand. There's no part for charts, so those are drawn here. The csv library decides whether a paste is well-formed. It doesn't split the rows, since it takes those between two ditto marks for one cell.
+The page uses the look, icons, toasts, uploads and extra/data_table. It leaves out the combobox, since the invented amounts have no options to pick from and may repeat, and extra/zoomable, since a drag on the wheel turns its hand. It leaves out the dialog for a finding's rows, since she goes on editing while they're open, and data_table's clipboard_text, which puts a ' before some cells. There's no part for charts, so those are drawn here. The csv library decides whether a paste is well-formed. It doesn't split the rows, since it takes those between two ditto marks for one cell.
