@@ -77,6 +77,12 @@ test "a spike's rows follow what's set aside, and close for good when the spike 
   expect shown(tab) == "" and tab.count(css("#audit .spike.digit-5")) == 0
   tab.click("Put back")
   expect shown(tab) == "" and tab.count(css("#audit .spike.digit-5")) == 1
+
+  // The same goes for the next table.
+  tab.click("Rows of the spike at 5")
+  tab.click("Set aside 59.00")
+  tab.click("Put back")
+  expect shown(tab) == ""
 }
 
 test "a cause's rows stay when it's set aside" {
