@@ -6,7 +6,7 @@ A page for junior auditors who've been told to check first digits, but not why. 
 2. **Grow** one invoice, by dragging it round the wheel or letting it run.
 3. **Compare** your twenty with a thousand invoices that grow by random percentages.
 4. **Disturb** those with a new currency, a monthly fee and an approval limit, to see what survives.
-5. **Test yours.** Paste amounts or spreadsheet rows, or open a CSV file of up to 5 MB. The page says whether the test suits them, and which repeated values cause the spikes. You can open the rows behind each finding, see whose they are and what they come to, set repeated values aside, and copy a note for the audit file.
+5. **Test yours.** Paste amounts or spreadsheet rows, or open a CSV file of up to 5 MB. The page says whether the test suits them, and which repeated values cause the spikes. You can open the rows behind each finding, see whose they are and what they come to, set repeated values aside and see what that changed, and copy a note for the audit file.
 
 It has no server. The invented twenty are kept in the browser, and pasted amounts are never saved or sent. It's written in Stet, whose pages are experimental, and it has only been tried in Chromium.
 
@@ -75,12 +75,20 @@ The proofs are of the functions in rules/, for calls that return. That the page 
 - **The table has the rows that the figure counted,** in pasted order and in pages. So a spike's rows leave out what's set aside, and a crowd's leave out the spike's causes too. Each row has the line where it begins, and its cells as written under their whole headings.
 - **It follows edits and choices,** and closes when its finding goes. It doesn't come back by itself, even on Undo. A crowd that moves to other digits is another finding. A cause is a repeated value, and a repeated value's rows are there for as long as it repeats, even if it's set aside or there's no verdict.
 - **Copy these rows** copies every page: headings and then rows, with Line first and tabs between cells. A cell with a tab, a quote or a line break is quoted, with its quotes doubled.
-- **A credit** has a minus sign, brackets or CR, and is subtracted once, however many of those it has. The dash in `50.-` isn't a sign.
+- **A credit** has a minus sign, brackets or CR, and is subtracted once, however many of those it has. The dashes in `50.-` and `50.--` aren't signs.
 - **The table gives its counts of rows and credits, and its net total.** The note gives the net total of all amounts, including any set aside. Totals are exact at any length, and are written as amounts are, with a minus sign if negative.
 - **Names** is any column but the tested one, or None. The guess is the first of those whose heading has the word Supplier, Vendor, Payee or Customer, in any case of letters, and otherwise None. A word is a run of letters, so Vendor_name has one and Suppliers doesn't. If she tests the column that she chose for Names, Names is guessed again.
 - **Names are the same** if they differ only in case of letters or in spaces at their ends. So Straße is STRASSE, and é is the same typed as one character or two. Each is shown without those spaces, as it's first written in its column, even in a row that isn't tested. Empty cells go together as "(no name)".
 - **With the table comes each name's count and net total.** The most rows come first, and ties go by their first row in the table.
 - **A name with over half the rows** of a cause, a crowd or the small repeats gets a sentence at the end of the spike's text, on the page and in the note. It gives the name's count among all that's tested too. The sentences are in the order of their findings, and "(no name)" never gets one.
+
+## What setting aside changed
+
+- **The whole list is compared with what's left:** "Setting aside 184 of the 1,187 takes the mean absolute deviation from 0.0291 to 0.0039." The counts are of the rows set aside, and of those and the tested ones together. The deviations are written as in the statistics, and the words are the same whether it falls or rises.
+- **"It removes the spikes at 5 and 8."** names the whole list's spikes that have gone, and then "It uncovers the spike at 3." names any that are new. Each is left out if it has none to name, and digits go in rising order. A spike that has only shrunk or grown is in neither.
+- **Both sides are of one paste, read one way,** with and without everything that's set aside. The comparison follows edits and choices, goes when nothing is set aside, and changes no other figure.
+- **The page and the note give it in the same words.** It follows "This leaves out every …" on the page, and is one line after the Set aside line in the note.
+- **There's no comparison unless both lists get a verdict.** A list that's too short or too narrow has no statistics and no spikes, so there's no deviation to give, and no telling which spikes have gone or are new.
 
 ## What was decided where the brief is silent
 
@@ -96,7 +104,7 @@ The proofs are of the functions in rules/, for calls that return. That the page 
 - **The headings** are the fullest row near the top that has no number for a cell, so a report's titles may come above them.
 - **A row with too many cells** is unreadable, since an unquoted comma may have shifted its columns. Spare cells that are empty are allowed only if most rows have them, or if tabs separate them. Where most rows leave off their last cells, a longer one is unreadable if it has a comma that looks like part of a name or an amount. A shifted row can still be misread if it's no longer than most rows.
 - **A point straight after Rs, kr or Fr** is the currency's, so Rs.50 is fifty, and Rs -.50 is a half.
-- **A dash for the decimals,** as in `50.-` or `1.200,–`, makes a whole amount whichever mark is chosen. It's a hyphen or an en dash. The mark before it can't also be between the thousands, so `1.200.-` is unreadable, as `12.50.-` is.
+- **A dash for the decimals,** as in `50.-` or `1.200,–`, makes a whole amount whichever mark is chosen. It's a hyphen or an en dash, and several in a row count as one, so `50.--` is fifty. The mark before it can't also be between the thousands, so `1.200.-` is unreadable, as `12.50.-` is.
 - **The layout, the column and the decimal mark are guessed.** The page shows its guesses and how the first amounts were read, and each guess can be changed. Where both marks read as many entries, 1.200 is twelve hundred if the list has whole amounts such as 850, and otherwise it's 1.20.
 - **The guess passes over a tax or a balance** when another column holds money. That's a heading whose first word is VAT or Tax, or that has the word Balance, in any case of letters. A word is a run of letters, so VAT_amount is passed over and Taxable isn't. A column holds money if its first 200 rows have a number under a heading that names money (Amount, Total, Gross, Betrag, Montant or Importe), or one with a decimal mark, a sign or a currency. If only taxes and balances hold money, none is passed over. Any column can still be chosen.
 - **Choices last as long as their list.** The layout, the column, Names, the mark and what's set aside outlast any edit or paste that keeps most of the text, and Undo brings them back with it. Choosing a layout has the column and Names guessed again.
@@ -119,7 +127,7 @@ The page gives no warning of the rest.
 - A reference such as `R-1042` is read as rand.
 - Currencies aren't told apart, so $50 repeats €50.
 - A row of totals counts as an amount, and so it's in the net total too.
-- Only one dash stands for the decimals, straight after the digits and their mark. Any other is a minus sign, so `50.--` and `50 Fr.-` are credits.
+- Dashes stand for the decimals only straight after the digits and their mark. Any other is a minus sign, so `50 Fr.-` is a credit.
 - A ditto mark under Names is a name of its own.
 - Cells are copied as written, so a spreadsheet may run one such as `=A1` as a formula.
 
