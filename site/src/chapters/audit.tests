@@ -133,6 +133,13 @@ test "the note's net total is exact, with or without a verdict" {
   expect (tab.copied() else "").contains("\nNet total: {net}\n")
 }
 
+test "several dashes stand for the decimals, and don't make a credit" {
+  tab = open_tab("/")
+  paste(tab, ["50.--", "Fr. 1'200.--", "20,––", "-30.--", "(5.--)"])
+  expect tally(tab) == "Tested 5, Zeros 0, Unreadable 0"
+  expect copied_note(tab).contains("\nNet total: 1,235.00\n")
+}
+
 // What the copied note has between its title and its counts.
 fn noted_source(tab: BrowserTab) -> Text {
   tab.click("Copy a note for the audit file")

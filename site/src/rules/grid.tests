@@ -252,7 +252,7 @@ test "a point is the decimal mark unless a comma reads more, or other amounts ar
 
 test "a list stays a list, however many of its amounts have dashes" (drawn: List<(u16, Bool)>) {
   (symbol, other) = each((".", ","), (",", "."))
-  (dash, surround) = (each("-", "–"), each("#", "€ #", "# kr", "(#)", `"#"`))
+  (dash, surround) = (each("-", "–", "--", "–––"), each("#", "€ #", "# kr", "(#)", `"#"`))
   var lines = List<Text>(), expected = List<Text>()
   for (units, is_whole) in drawn {
     whole = (Int(units) + 1).with_commas()

@@ -56,8 +56,8 @@ pub fn count_whole_digits(text: Str, mark: DecimalMark) -> Size? {
   }
 }
 
-// A dash stands for the decimals in "50.-" and "50,-", which show their own mark. Given what
-// follows the digits, this returns that mark and what follows the dash.
+// A dash stands for the decimals in "50.-" and "50,-", which show their own mark, and so do several
+// in a row. Given what follows the digits, this returns that mark and what follows the dashes.
 fn cut_dash(after: Str) -> (DecimalMark, Str)? {
   claim (result is not none) == numerals.begins_with_dash(after)
 
@@ -67,8 +67,12 @@ fn cut_dash(after: Str) -> (DecimalMark, Str)? {
     else => return none
   }
 
-  (mark, after[1..].strip_prefix("-") else try after[1..].strip_prefix("–"))
+  var rest: Str = try strip_dash(after[1..])
+  while strip_dash(rest) is some(shorter) { rest = shorter }
+  (mark, rest)
 }
+
+fn strip_dash(text: Str) -> Str? { text.strip_prefix("-") else try text.strip_prefix("–") }
 
 // Whether the text's digits are a whole amount with such a dash, whatever surrounds them.
 pub fn has_dash_for_decimals(text: Str) -> Bool {

@@ -148,7 +148,7 @@ test "every notation gives the same amount" (units: u32, decimals: Decimals, mar
 
 test "a dash for the decimals is a whole amount, whichever mark is chosen" (units: u32) {
   (symbol, other) = each((".", ","), (",", "."))
-  (dash, chosen) = (each("-", "–"), each(DecimalMark.all))
+  (dash, chosen) = (each("-", "–", "--", "––", "-–-"), each(DecimalMark.all))
   whole = Int(units).with_commas().replace(",", sim.one_of(thousands_separators + [other]))
   surround = sim.one_of(surrounds)
   expect read_back(surround.replace("#", "{whole}{symbol}{dash}"), chosen)
@@ -162,8 +162,19 @@ test "a dash for the decimals is a whole amount, whichever mark is chosen" (unit
 
 test "a minus sign, brackets or CR make a credit, and a dash for the decimals doesn't" {
   credits: List<Text> = ["-#", "−#", "–#", "#-", "(#)", "-£#", "($#)", "(# €)", "# CR", "# EUR CR"]
-  (surround, number) = (each(surrounds), each("50", "1,200.50", ".5", "50.-", "1.200,–"))
-  expect notation.is_credit(surround.replace("#", number)) == credits.has(surround)
+  surround = each(surrounds)
+  number = each("50", "1,200.50", ".5", "50.-", "1.200,–", "50.--", "20,––", "7.–--")
+
+  // A hyphen straight after a dash for the decimals is one more of those.
+  joins_dashes = surround == "#-" and (number.ends_with("-") or number.ends_with("–"))
+  expect notation.is_credit(surround.replace("#", number))
+    == (credits.has(surround) and not joins_dashes)
+}
+
+test "a dash that isn't in the row after the mark is still a minus sign" {
+  text = each("50 Fr.-", "50.- -", "50.-- -", "50.-- Fr.-", "50.-−")
+  expect read_back(text) == "50.00" and notation.is_credit(text)
+  expect read_back(each("50--", "50.00--", "50 Fr.--", "50. --", ".--")) == "unreadable"
 }
 
 test "a credit may be marked twice, or beside its currency" {
