@@ -1,5 +1,6 @@
 // The words in which findings are given. Every verdict on the page is worded here.
-import ./amount { Amount }
+import ./amount { Amount, Digit }
+import ./comparison { Comparison }
 import ./findings { Findings }
 import ./grid { Span }
 import ./ledger { Posting }
@@ -138,11 +139,13 @@ pub fn statistics(findings: Findings) -> Text? {
   claim (result is none) == findings.verdict.is_withheld()
 
   if findings.verdict.is_withheld() { return none }
-  gap = beside_limit(findings.counts.average_gap(), verdict.widest_close_gap, decimals: 4)
+  gap = deviation(findings.counts.average_gap())
   chi_square = beside_limit(findings.counts.chi_square(), verdict.chi_square_limit, decimals: 1)
   "Mean absolute deviation {gap} (close is up to {verdict.widest_close_gap}). "
     + "Chi-square {chi_square.with_commas()} (chance seldom goes past {verdict.chi_square_limit})."
 }
+
+fn deviation(gap: F64) -> Text { beside_limit(gap, verdict.widest_close_gap, decimals: 4) }
 
 // A figure gets more decimals if rounding would put it on the other side of its limit.
 fn beside_limit(figure: F64, limit: F64, decimals: Int) -> Text {
@@ -194,6 +197,21 @@ fn factor(middle: Range) -> Text {
 
 pub fn set_aside_sentence(values: [Amount]) -> Text {
   "This leaves out every {values.map(value => value.written()).join(" and ")}."
+}
+
+pub fn comparison_sentences(change: Comparison) -> Text {
+  var said = "Setting aside {change.set_aside_count.with_commas()} of the "
+    + "{change.whole_count.with_commas()} takes the mean absolute deviation from "
+    + "{deviation(change.gap_before)} to {deviation(change.gap_after)}."
+  if spikes_at(change.removed) is some(named) { said.add(" It removes {named}.") }
+  if spikes_at(change.uncovered) is some(named) { said.add(" It uncovers {named}.") }
+  said
+}
+
+fn spikes_at(digits: [Digit]) -> Text? {
+  last = try digits.last()
+  if digits.size == 1 { return "the spike at {last}" }
+  "the spikes at {digits[..digits.size - 1].map(digit => "{digit}").join(", ")} and {last}"
 }
 
 pub fn long_rows_sentence(spans: [Span]) -> Text? {
