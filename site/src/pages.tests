@@ -40,6 +40,13 @@ pub fn paste(tab: BrowserTab, lines: [Text]) {
   tab.paste("Your amounts", lines.join("\n"))
 }
 
+// Pastes over the whole text, which counts as an edit if most of it stays.
+pub fn change(tab: BrowserTab, from: Str, to: Str) {
+  text = tab.value("Your amounts").replace(from, to)
+  tab.press_in("Your amounts", "ctrl+a")
+  tab.paste("Your amounts", text)
+}
+
 pub fn tally(tab: BrowserTab) -> Text {
   (labels, counts) = (tab.texts(css(".tally dt")), tab.texts(css(".tally dd")))
   List.filled_by(labels.size, i => "{labels[i]} {counts[i]}").join(", ")

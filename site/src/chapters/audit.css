@@ -17,6 +17,7 @@
 .checks .met :global(svg) { color: light-dark(#1d7f58, #56c596) }
 
 .aside, .statistics { padding-top: 1rem; border-top: 1px solid var(--rule) }
+.aside div { display: grid; flex: 1 1 14rem; gap: 0.4rem }
 .statistics { color: var(--muted-foreground); font-size: 0.85rem }
 .note { align-self: start; justify-self: start }
 

@@ -90,8 +90,9 @@ fn copy_note() {
   }
 
   net = total.net(pasted.postings)
-  note =
-    working_paper.write(source, pasted.tally, net, pasted.selected, pasted.found, pasted.endings)
+  note = working_paper.write(
+    source, pasted.tally, net, pasted.selected, pasted.compared, pasted.found, pasted.endings,
+  )
   await clipboard.put(note, notice: "The note is copied.")
 }
 
@@ -111,7 +112,10 @@ view OwnVerdict() {
     }
     if not pasted.selected.set_aside.is_empty() {
       <div class="row aside">
-        <p>{wording.set_aside_sentence(pasted.selected.set_aside)}</p>
+        <div>
+          <p>{wording.set_aside_sentence(pasted.selected.set_aside)}</p>
+          if pasted.compared is some(change) { <p>{wording.comparison_sentences(change)}</p> }
+        </div>
         <button class="small end" on.click={pasted.put_all_back()}>"Put back"</button>
       </div>
     }

@@ -1,5 +1,5 @@
 import test_tabs { BrowserTab, css, open_tab, wait }
-import ../pages { headline, paste }
+import ../pages { change, headline, paste }
 import ../rules/samples { even_lines, short_ledger, small_repeats_ledger, supplier_ledger }
 
 with test_tabs
@@ -34,13 +34,6 @@ fn all_lines(tab: BrowserTab) -> List<Int> {
 
 fn lines_from(first: Int, last: Int) -> List<Int> {
   List.filled_by(last - first + 1, i => first + i)
-}
-
-// Pastes over the whole text, which counts as an edit if most of it stays.
-fn change(tab: BrowserTab, from: Str, to: Str) {
-  text = tab.value("Your amounts").replace(from, to)
-  tab.press_in("Your amounts", "ctrl+a")
-  tab.paste("Your amounts", text)
 }
 
 test "a cause's rows open, and then its spike's take their place" {

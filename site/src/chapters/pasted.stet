@@ -1,5 +1,6 @@
 // The reader's own amounts, and all that follows from them. They're never saved or sent.
 import ../rules/amount { Amount }
+import ../rules/comparison
 import ../rules/edits
 import ../rules/findings
 import ../rules/grid { Layout }
@@ -54,7 +55,14 @@ pub live tally = ledger.tally(@entries, @mark)
 pub live postings = ledger.postings(@entries, @mark)
 pub live all_repeats = repeats.find(@tally.amounts)
 pub live selected = selection.select(@tally.amounts, @all_repeats, @chosen.aside)
-pub live found = findings.examine(@selected.tested)
+live whole = findings.examine(@tally.amounts)
+pub live found = if @selected.set_aside.is_empty() {
+  @whole
+} else {
+  findings.examine(@selected.tested)
+}
+
+pub live compared = comparison.compare(@whole, @found)
 
 // What's added to each spike's text, by its digit.
 pub live endings = Map.of(

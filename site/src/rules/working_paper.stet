@@ -1,6 +1,7 @@
 // The findings as plain text, for the audit file. It uses the page's own sentences.
 import ./amount { Digit }
 import ./benford
+import ./comparison { Comparison }
 import ./findings { Findings }
 import ./grid { Layout, Span }
 import ./ledger { Ledger }
@@ -25,13 +26,14 @@ pub fn write(
   tally: Ledger,
   net: Total,
   selected: Selection,
+  compared: Comparison?,
   found: Findings,
   endings: Map<Digit, Text>,
 ) -> Text {
   sections = [
     ["First-digit test"],
     source_lines(source),
-    population(tally, selected) + ["Net total: {net.written()}"],
+    population(tally, selected, compared) + ["Net total: {net.written()}"],
     wording.checks(found).map(check => "{check.answer()} {check.detail}"),
     conclusion(found, endings),
     digit_lines(found),
@@ -58,7 +60,7 @@ fn Source.place_of(self, column: Size) -> Text {
   "{name}, column {column + 1} of {@column_names.size}"
 }
 
-fn population(tally: Ledger, selected: Selection) -> List<Text> {
+fn population(tally: Ledger, selected: Selection, compared: Comparison?) -> List<Text> {
   var lines: List<Text> = [
     "Tested: {selected.tested.size.with_commas()}, with any credits counted by their size",
     "Zeros: {tally.zeros.size.with_commas()}",
@@ -70,6 +72,7 @@ fn population(tally: Ledger, selected: Selection) -> List<Text> {
     lines.push("Set aside: {count}. {wording.set_aside_sentence(selected.set_aside)}")
   }
 
+  if compared is some(change) { lines.push(wording.comparison_sentences(change)) }
   lines
 }
 
