@@ -56,6 +56,7 @@ pub live postings = ledger.postings(@entries, @mark)
 pub live all_repeats = repeats.find(@tally.amounts)
 pub live selected = selection.select(@tally.amounts, @all_repeats, @chosen.aside)
 live whole = findings.examine(@tally.amounts)
+
 pub live found = if @selected.set_aside.is_empty() {
   @whole
 } else {
