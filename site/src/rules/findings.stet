@@ -64,18 +64,13 @@ pub fn examine(amounts: [Amount]) -> Findings {
 
   counts = benford.count(amounts)
   repeated = repeats.find(amounts)
-  judged = verdict.judge(amounts)
+  middle = range.middle_range(amounts)
+  judged = verdict.judge_measured(counts, middle)
   prove repeated.all_distinct(it => it.amount)
   found = if judged.is_withheld() { List<Spike>() } else { spikes.find(amounts, counts, repeated) }
   prove every spike in found { spike.together.all_distinct(it => it.amount) } by {
     spikes.pooled_once(spike, repeated)
   }
 
-  Findings {
-    counts,
-    middle: range.middle_range(amounts),
-    verdict: judged,
-    spikes: found,
-    repeats: repeated,
-  }
+  Findings { counts, middle, verdict: judged, spikes: found, repeats: repeated }
 }

@@ -1,7 +1,7 @@
 // Decides whether the test suits some amounts, and only then whether they follow the law.
 import ./amount { Amount, Digit }
 import ./benford { Counts }
-import ./range
+import ./range { Range }
 
 pub const fewest_amounts = 300
 
@@ -25,6 +25,7 @@ spec fn is_hundredfold(low: Amount, high: Amount) -> Bool {
     or (high.power - low.power == 2 and (high.first, high.rest) >= (low.first, low.rest))
 }
 
+// The page gets its verdicts from findings.examine, which is proved to agree with this.
 pub fn judge(amounts: [Amount]) -> Verdict {
   claim (result is :too_few) == (amounts.size < 300)
 
@@ -59,10 +60,15 @@ pub fn judge(amounts: [Amount]) -> Verdict {
   // Nor is she told that it's close when a bar is 11 points out.
   claim if any digit: Digit { counts.points_over(digit).abs() >= 11.0 } { result is not :follows }
 
-  if amounts.size < fewest_amounts { return :too_few }
-  middle = range.middle_range(amounts) else panic("there are amounts")
-  if not middle.is_wide() { return :too_narrow }
-  compare(benford.count(amounts))
+  judge_measured(benford.count(amounts), range.middle_range(amounts))
+}
+
+// For a caller that has the range already, since it takes a sort to find it.
+pub fn judge_measured(counts: Counts, middle: Range?) -> Verdict {
+  if counts.total() < fewest_amounts { return :too_few }
+  measured = middle else panic("there are amounts")
+  if not measured.is_wide() { return :too_narrow }
+  compare(counts)
 }
 
 // A mismatch has to be both large and unlikely. The gap alone would accuse most innocent
