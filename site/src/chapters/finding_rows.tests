@@ -156,7 +156,7 @@ test "both tables follow when rows go from under their last pages, or another co
   expect shown(tab) == ""
 }
 
-test "a 5 MB file opens its rows, with a different name in every one" {
+test "a 5 MB file opens its rows and is compared, with a different name in every row" {
   set_time_limit(120s)
   amounts = even_lines(25_000).flat_map(line => [line, "59.00"].list())
   rows = List.filled_by(50_000, i => "Supplier {i},{amounts[i]},".pad_end(99, 'x'))
@@ -170,6 +170,10 @@ test "a 5 MB file opens its rows, with a different name in every one" {
   expect tab.has_text(css(".shares"), "1–10 of 25,000")
   tab.click("Copy these rows")
   expect (tab.copied() else "").lines().size == 25_001
+  tab.click("Set aside 59.00")
+  expect tab.texts(css("#audit .aside p"))[1]
+    == "Setting aside 25,000 of the 50,000 takes the mean absolute deviation from 0.1023 to 0.0001. "
+      + "It removes the spike at 5."
 }
 
 test "the rows are copied for a spreadsheet" {
