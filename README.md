@@ -23,7 +23,7 @@ The proofs are of the functions in rules/, for calls that return. That the page 
 
 **First digits are read exactly from the text.**
 - Proved: an amount's first digit is the first character from 1 to 9 in its entry, its later digits are the entry's, and its size is the first digit's place value under the chosen decimal mark, or in a whole number if a dash stands for its decimals. A bare number such as 1234, 1234.5 or 1,234.50 is never called unreadable, and nor is 1.234,50 when the mark is a comma. Each digit's count is the number of amounts that begin with it.
-- Only tested: that signs, currencies, other groupings, a dash for the decimals and a leading mark (.50) are accepted, and that dates, references and cents aren't. So is the size where the mark comes between a letter and the first digit, as in Rs.50.
+- Only tested: that signs, currencies, other groupings, one dash or several for the decimals and a leading mark (.50) are accepted, and that dates, references and cents aren't. So is the size where the mark comes between a letter and the first digit, as in Rs.50.
 
 **Zeros and unreadable entries are counted separately, and no row vanishes.**
 - Proved: tidying a paste's line endings keeps its digits. In any layout, each line that has a digit then begins one entry, or else quotes join it to an earlier line and it's in the list of joined lines, which the page points out. Every entry is counted once, as an amount, a zero or unreadable. An entry that's counted as a zero has a 0 in it, and no other digit.
@@ -50,6 +50,10 @@ The proofs are of the functions in rules/, for calls that return. That the page 
 **Setting a value aside takes out that value alone.**
 - Proved: all its copies go, and all copies of every other value stay. Tested, set aside, zeros and unreadable add up to the entries.
 - Only tested: that the buttons and checkboxes choose the right values.
+
+**The comparison is of one list, with and without everything that's set aside.**
+- Proved: there's one exactly when something is set aside and both lists get a verdict. Its counts are of the amounts set aside, and of those and the tested ones together. Its deviations are the whole list's and the rest's. It removes just the whole list's spikes that the rest doesn't have, and uncovers just the rest's that the whole list didn't have, each once and in rising order.
+- Only tested: its wording, that the page and the note have the same words, that it follows edits and choices, and that it changes no other figure.
 
 **A finding's rows are exactly those that it counted, each once, with its own line and cells.**
 - Proved: each amount is traced to an entry of its own, which has its row's line. A finding's rows are those whose amounts belong to it, each once and in pasted order. A spike, each of its causes, its crowd and its small repeats have just as many rows as their figures say. A value has rows exactly when it repeats.
