@@ -19,24 +19,28 @@ In site/src, rules/ has the plain functions and their claims, chapters/ has the 
 
 ## The rules that it keeps
 
-The proofs are of the functions in rules/, for calls that return. That the page shows their answers is only tested.
+Each row of a paste gives one *entry*, which is normally its cell in the tested column. The proofs are of the functions in rules/, for calls that return, and all of them share two gaps:
+
+- **Finding the right entries is only tested.** That covers decoding a file, splitting rows into cells, refusing a row as too long, picking a row's amount and its name, and the guesses at the layout, the headings, the column and the decimal mark. So a proved count or total is true of the entries, and can still be wrong for your ledger. Limits, below, and REVIEWS.md have cases.
+- **The page around those functions is only tested:** that it gives them your current list and choices, and shows their answers.
 
 **First digits are read exactly from the text.**
-- Proved: an amount's first digit is the first character from 1 to 9 in its entry, its later digits are the entry's, and its size is the first digit's place value under the chosen decimal mark, or in a whole number if a dash stands for its decimals. A bare number such as 1234, 1234.5 or 1,234.50 is never called unreadable, and nor is 1.234,50 when the mark is a comma. Each digit's count is the number of amounts that begin with it.
-- Only tested: that signs, currencies, other groupings, one dash or several for the decimals and a leading mark (.50) are accepted, and that dates, references and cents aren't. So is the size where the mark comes between a letter and the first digit, as in Rs.50.
+- Proved: an amount's first digit is the first character from 1 to 9 in its entry, and its later digits are the entry's. Its size follows the decimal mark in use, and it's a whole number if a dash stands for its decimals. Each digit's count is the number of amounts that begin with it.
+- Proved: an entry that's just a number, written with the mark in use, is always read. That's 1234, 1234.5 or 1,234.50 with a point, and 1234, 1234,5 or 1.234,50 with a comma.
+- Only tested: that signs, currencies, other groupings, one dash or several for the decimals and a leading mark (.50) are accepted, and that dates, references such as INV-1042 and entries with ¢ aren't. The size of an amount such as Rs.50, whose mark comes straight after a letter, is only tested too.
 
 **Zeros and unreadable entries are counted separately, and no row vanishes.**
-- Proved: tidying a paste's line endings keeps its digits. In any layout, each line that has a digit then begins one entry, or else quotes join it to an earlier line and it's in the list of joined lines, which the page points out. Every entry is counted once, as an amount, a zero or unreadable. An entry that's counted as a zero has a 0 in it, and no other digit.
-- Only tested: where a row's cells begin and end, which quotes join lines, which rows were split at an unquoted comma, which cell becomes the entry, that lines without digits are counted too, and the guesses at the layout, the headings, the column and the mark.
+- Proved: splitting a paste into lines loses no digit. In any layout, each line that has a digit begins one entry, unless quotes join it to an earlier line, and then it's listed as joined. Every entry is counted once, as an amount, a zero or unreadable. An entry that's counted as a zero has a 0 in it, and no other digit.
+- Only tested: which quotes join lines, and that lines without digits are counted too.
 
 **A well-formed CSV export with headings gives each row's own amount once,** whatever its other cells hold, ditto marks apart.
 - Only tested, on exports whose other cells are drawn from separators, quotes, line breaks, digits and letters.
 
 **There's no verdict on too few amounts, or on too narrow a range.**
-- Proved: a list is called too short exactly when it has under 300 amounts. There's no verdict if 95% of the amounts span less than a factor of 100. The range is no objection if more than 5% of them are at least 100 times another group of more than 5%. There's a verdict exactly when both of the page's checks are met. Without one, there are no spikes and no statistics.
+- Proved: a list is called too short exactly when it has under 300 amounts. There's no verdict if 95% of the amounts span less than a factor of 100. The range is no objection if more than 5% of them are at least 100 times another group of more than 5%. There's a verdict exactly when the page's checks of count and range both say Yes. Without one, there are no spikes and no statistics.
 
 **A suitable list gets the verdict that its figures call for.**
-- Proved: it's close exactly when its mean absolute deviation is at most 0.012, and a mismatch exactly when that's over 0.012 and its chi-square is over 20.09. The law's shares match the published ones to five decimals. A list whose digits are all within 1 percentage point of those is never a mismatch, and one with a digit that's 11 points out is never close.
+- Proved: it's close exactly when its mean absolute deviation is at most 0.012, and a mismatch exactly when that's over 0.012 and its chi-square is over 20.09. The law's shares match the published ones to five decimals. A list is never a mismatch if each digit's share is within 1 percentage point of the law, and one with a digit that's 11 points out is never close.
 - Only tested: the formulas for the two figures, against a plain model and with lists on each side of both limits, and that they're printed on the right side of those.
 
 **A mismatch is never called proof of fraud.**
@@ -44,24 +48,25 @@ The proofs are of the functions in rules/, for calls that return. That the page 
 - Only tested: that the rest of the page and the copied note don't use the word otherwise.
 
 **Repeated values are counted correctly, and spikes are traced to them.**
-- Proved: every amount that appears twice or more is listed just once with its true count, the most frequent first. Given a verdict, the spikes are exactly the digits that pass the limits below, and each is more common than the law expects. A spike's causes are the most frequent repeats of its digit that qualify, up to three. Small repeats are named together just when the rule below says so. Every value that's named, singly or together, has the spike's digit and its true count among the amounts tested. A crowd's count is true too.
-- Only tested: the formulas for a digit's expected count, excess and standard deviations, and for the share that repeats explain, with lists on each side of every limit. So are the order of the spikes, which crowd is named, the wording of a cause, and that different spellings of an amount are taken as equal.
+- Proved: every amount that appears twice or more is listed just once with its true count, the most frequent first. Every value that's named for a spike begins with the spike's digit, and has its true count among the amounts tested.
+- Proved: given a verdict, the spikes, their causes and the small repeats that are named together are just those that the rules under "What was decided" call for. A spike's digit is always more common than the law expects. If a crowd of amounts with the same first two digits is named, its count is true.
+- Only tested: the formulas for a digit's expected count, excess and standard deviations, and for the share that repeats explain, with lists on each side of every limit. So are the order of the spikes, whether there's a crowd and which one, taking an amount's first two digits, the wording of a cause, and that different spellings of an amount are taken as equal.
 
 **Setting a value aside takes out that value alone.**
 - Proved: all its copies go, and all copies of every other value stay. Tested, set aside, zeros and unreadable add up to the entries.
 - Only tested: that the buttons and checkboxes choose the right values.
 
 **The comparison is of one list, with and without everything that's set aside.**
-- Proved: there's one exactly when something is set aside and both lists get a verdict. Its counts are of the amounts set aside, and of those and the tested ones together. Its deviations are the whole list's and the rest's. It removes just the whole list's spikes that the rest doesn't have, and uncovers just the rest's that the whole list didn't have, each once and in rising order.
+- Proved: there's one exactly when something is set aside and both lists get a verdict. It gives the true counts of what's set aside and of the whole list, and the deviations before and after. The spikes that it calls removed are just those that have gone, and those that it calls uncovered are just the new ones, each once and in rising order.
 - Only tested: its wording, that the page and the note have the same words, that it follows edits and choices, and that it changes no other figure.
 
 **A finding's rows are exactly those that it counted, each once, with its own line and cells.**
-- Proved: each amount is traced to an entry of its own, which has its row's line. A finding's rows are those whose amounts belong to it, each once and in pasted order. A spike, each of its causes, its crowd and its small repeats have just as many rows as their figures say. A value has rows exactly when it repeats.
+- Proved: each amount is traced to an entry of its own, which has its row's line. A finding is a spike, a repeated value, a crowd or a spike's small repeats. Its rows are those whose amounts belong to it, each once and in pasted order. A spike, each of its causes, its crowd and its small repeats have just as many rows as their figures say. A value has rows exactly when it repeats.
 - Only tested: the lines and cells that the table shows and copies, its pages, and that it closes when its finding goes.
 
 **Totals are exact, and the names' counts and totals add up to the table's.**
-- Proved: a net total is the sum of its amounts with each credit subtracted once, at any length and with no rounding. Each name is listed once with just its own rows, the most rows first, and their counts and sums add up to the table's. Each row goes under the first spelling of its name. A name that's picked for a sentence has over half the rows and isn't empty, and its two counts are its own.
-- Only tested: which entries are credits, how a total is written, which spellings are one name, the order of ties, the guess at Names, and that each sentence is there when it's due and has the right words.
+- Proved: a net total is the sum of the amounts that were read, with each credit subtracted once, at any length and with no rounding. Each name is listed once with just its own rows, the most rows first, and their counts and sums add up to the table's. Each row goes under the first spelling of its name. A name that's singled out in a spike's text has over half of that finding's rows and isn't empty, and both counts given for it are of its own rows.
+- Only tested: which entries are credits, how a total is written, which spellings are one name, the order of ties, and the guess at Names. So is the sentence that singles out a name: that it's there when it's due, leaves out what's set aside, and has the right words.
 
 **Names and signs never change a first digit, a count or a verdict.**
 - Only tested, beyond what's proved of first digits above. The test is given the amounts' sizes alone.
