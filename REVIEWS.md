@@ -55,3 +55,35 @@ Each of these was seen. README.md names it or allows it, but it could mislead an
 ### Not the page's fault
 
 In Chromium 156, Ctrl+Z can garble the box. Paste `12⏎34⏎56`, `78⏎90` and `11⏎22` over each other, and undo twice: the first line is `7812`, which is then tested. A bare textarea on an empty page does the same.
+
+## 2027-01-09, of c71dfc1
+
+This looked where the review above didn't, again in Chromium, and uses its ⏎ and "even list". The code hasn't changed since, so its six bugs are still open.
+
+- **70 random exports** were checked against a separate model of what follows a spike: its causes, crowd, small repeats and the sentences that single out a name. All 102 spikes agreed. So did the copied lines and cells of their 302 tables, and each name's spelling, count, order and net total.
+- **Also tried:** about 140 odd pastes, numbers for headings, other encodings, dropped files, 16,384 columns, 140,000 rows of stray quotes, how long Undo lasts, sorted tables, damaged or blocked storage, each fee, each limit in each currency, a phone's width and dark mode. Nothing panicked, and a paste left nothing in local or session storage, cookies, history state or requests.
+
+### Bugs, worst first
+
+1. **Opening a large file uses up the time for Undo, so the list that it replaced is lost.**
+   - Input: paste `12⏎34`. Then open a file that has the even list 750 times over, which is 4.7 MB.
+   - Right: an Undo that she can press for ten seconds, as README.md says. It's the only way back to her list, her corrections and her choices.
+   - Seen: the page froze for 11 to 13 s. Undo was then there for two frames, about a second, and Ctrl+Z didn't bring the list back. It lasted 1.7 s with 400,000 amounts, 5.8 s with 200,000, and 7.5 s with a ledger of 135,000 rows. These times are of one machine.
+
+2. **A column headed Imported or Importer ID is tested in place of Amount, if the amounts are whole.**
+   - Input: `Supplier,Amount,Imported⏎Acme,100,20260102⏎Bolt,250,20260103`.
+   - Right: Amount is tested, with a net total of 350.00, as it is when the last heading is Posted. README.md's headings that name money are Amount, Total, Gross, Betrag, Montant and Importe, and Imported is none of those.
+   - Seen: the dates are tested, and the net total is 40,520,205.00. The choice is shown, and can be changed.
+
+### For the owner to decide
+
+Each of these was seen. README.md allows it or is silent, but it could mislead an auditor.
+
+- **One typo can turn the decimal mark, and give a verdict that should be withheld.** The 450 amounts `500`, `510` and so on to `4,990`, with commas between the thousands, are too narrow. Add a line `12,50`, and `4,990` is read as 4.99. It's then "Doesn't match Benford's law", and the net total falls from 1,235,250.00 to 38,460.50. Nothing is unreadable and the first three amounts still look right, so Written as is the plainest sign.
+- **One heading that's a number hides them all, and is tested as an amount.** `Supplier,2025,2026` over 299 rows tests 300 and gives a verdict. An aged list under `Supplier,Amount,30,60,90` has "Column 5" tested, with its heading as 90.00, and no Names.
+- **Of two files dropped together, only the first is read,** and nothing says so. An auditor who drops twelve months gets a verdict on one.
+- **A stray key and Ctrl+Z bring back the text without its choices.** In the ledger of the first review's bug 2, choose Net and set aside 59.00. Select all, type a letter and press Ctrl+Z. The text is as it was, but Gross is tested, nothing is set aside, and "Close" has become "Doesn't match".
+- **Chapter 4 can contradict itself.** With £ and the $2,500 limit, both lessons say "The pattern survives it", beside "Doesn't match Benford's law". Each badge judges its habit alone, but only the other badges say "Alone". The currency is said to only turn the wheel, yet going back to $ makes it "Close".
+- **A title or a last line can have a comma file's memos tested,** if most of them have a semicolon and nothing is quoted. `Supplier,Amount,Memo⏎Acme,12.50,1041;1042⏎Bolt,7.25,1043;1044⏎Cy,3.00,1045;1046` comes to 22.75. Under the title `Purchases; Q4`, or over `End of report`, it comes to 3,132.00.
+- **With Debit and Credit, only one side is tested and totalled.** If the other is filled with `0.00`, the guess takes Credit, even for 900 debits and one credit.
+- **A file's encoding can drop amounts, with only the count of unreadable entries to show it.** In Mac Roman, with no-break spaces between the thousands, the even list loses every amount from 1,000 up and is called too narrow. One Windows-1252 `é` in a UTF-8 file makes all its 900 amounts in £ unreadable.
