@@ -426,3 +426,35 @@ test "the bars and the law's marks are drawn to one scale" {
     expect (tab.attribute(css("#audit {part}"), "style") else "").contains(": {style}")
   }
 }
+
+// The counts, and the note's net total.
+fn figures(tab: BrowserTab) -> Text {
+  net = copied_note(tab).cut_text("\nNet total: ").1 else panic("the note has a total")
+  "{tally(tab)}, net {net.cut('\n').0}"
+}
+
+test "rows that fill a column which most leave off count towards the verdict" {
+  lines = [Text("Supplier|Amount|Note")]
+    + three_laps().map(line => "Acme|{line}")
+    + List.filled(132, "Bolt|59.00|licence")
+  separator = each("\t", ";")
+  tab = open_tab("/")
+  paste(tab, lines.map(line => line.replace("|", separator)))
+  expect figures(tab) == "Tested 1,032, Zeros 0, Unreadable 1, net 1,304,379.85"
+  expect headline(tab, "audit") == "Doesn't match Benford's law"
+  expect tab.count(css("#audit .spike.digit-5")) == 1
+  expect noted_source(tab).contains("| Column: Amount, column 2 of 3 |")
+  tab.click("Rows of 59.00")
+  expect tab.texts(css(".listed th")) == ["Line", "Supplier", "Amount", "Note"]
+  expect tab.texts(css(".listed td:last-child")) == List.filled(10, Text("licence"))
+}
+
+test "a row may have as many cells as the headings, but no more" {
+  (row, expected) = each(
+    ("Bo;600.00;paid", "Tested 4, Zeros 0, Unreadable 1, net 620.00"),
+    ("Bo;600.00;paid;x", "Tested 3, Zeros 0, Unreadable 2, net 20.00"),
+  )
+  tab = open_tab("/")
+  paste(tab, ["Supplier;Amount;Note", "Ann;5.00", row, "Cy;7.00", "Di;8.00"])
+  expect figures(tab) == expected
+}
