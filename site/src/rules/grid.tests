@@ -339,6 +339,34 @@ test "with nothing quoted, a row gives its own amount or is unreadable" (
   expect split(lines.join("\n"), :commas).entries(2).map(entry => amount_of(entry.text)) == expected
 }
 
+// Some rows in a run, and how many cells each has after its amount.
+data Run { length: u8, later_cells: LaterCells }
+type LaterCells = Int where 0 <= it <= 3
+
+test "with tabs or semicolons, a row that's no longer than the headings gives its own amount" (
+  first: Run,
+  later: List<Run>,
+  mark: notation.DecimalMark,
+) {
+  (separator, place, heading) = (each("\t", ";"), each(0, 1), each<Text>("Amount", "Net"))
+  headings = List.filled(place, Text("Who")) + [heading, "Note", "Due", "Code"]
+  notes: List<Text> = ["paid, in part", "", "A7"]
+  var lines = [headings.join(separator)].list(), expected = List<Text>()
+
+  // At least one row has a separator. With none, the paste is a plain list.
+  for run in [first] + later.first_items(3) + [Run { length: 1, later_cells: 1 }] {
+    for _ in 0..run.length {
+      cells = ["{lines.size}{Char(mark.symbol)}25"] + notes[..run.later_cells]
+      expected.push("{lines.size.with_commas()}.25")
+      lines.push((List.filled(place, Text("Acme")) + cells).join(separator))
+    }
+  }
+
+  text = lines.join("\n")
+  expect summary(text) == "{expected.join(" ")} ?@1"
+  expect split(text, likely_layout(text)).names() == headings
+}
+
 // What a report may have above its headings. A spreadsheet pads each to the full width.
 table Title | text: Str {
   one_word  | "Purchases"
