@@ -111,7 +111,8 @@ Each row of a paste gives one *entry*, which is normally its cell in the tested 
 - **In any other text,** quotes make a cell too, even over several lines. But any two that each stand alone in a cell are ditto marks, and a quote isn't taken to run over what looks like another row with a number in it, unless its own line is plainly unfinished. Whenever quotes join lines, the page says so.
 - **Another layout can pass for CSV by chance,** as `Nr;Betrag, EUR⏎1;12,50` and `Betrag, EUR⏎12,50` do at their commas. So where nothing is quoted, the guess stays with the layout of most lines if that finds amounts, and either it fits the headings or a title too, or the headings have a comma and then a space.
 - **The headings** are the fullest row near the top that has no number for a cell, so a report's titles may come above them.
-- **A row with too many cells** is unreadable, since an unquoted comma may have shifted its columns. Spare cells that are empty are allowed only if most rows have them, or if tabs separate them. Where most rows leave off their last cells, a longer one is unreadable if it has a comma that looks like part of a name or an amount. A shifted row can still be misread if it's no longer than most rows.
+- **With tabs or semicolons, a row may have as many cells as the headings,** however few the other rows have, and each heading is offered as a column. If most rows stop at their first cell, the layout is still guessed from the headings, provided that a longer row has an amount.
+- **A row with too many cells** is unreadable, since an unquoted comma may have shifted its columns. Spare cells that are empty are allowed only if most rows have them, or if tabs separate them. Where commas separate them and most rows leave off their last cells, a longer one is unreadable if it has a comma that looks like part of a name or an amount. A shifted row can still be misread if it's no longer than most rows.
 - **A point straight after Rs, kr or Fr** is the currency's, so Rs.50 is fifty, and Rs -.50 is a half.
 - **A dash for the decimals,** as in `50.-` or `1.200,–`, makes a whole amount whichever mark is chosen. It's a hyphen or an en dash, and several in a row count as one, so `50.--` is fifty. The mark before it can't also be between the thousands, so `1.200.-` is unreadable, as `12.50.-` is.
 - **The layout, the column and the decimal mark are guessed.** The page shows its guesses and how the first amounts were read, and each guess can be changed. Where both marks read as many entries, 1.200 is twelve hundred if the list has whole amounts such as 850, and otherwise it's 1.20.

@@ -46,9 +46,9 @@ fn break_at(text: Str, gap: Str) -> Text {
 // Other text goes by what most of its lines have.
 pub fn likely_layout(text: Str) -> Layout {
   lines = text.lines()
-  var sample = lines.filter(line => not line.is_blank())
-  sample.truncate(sample_size)
-  commonest = commonest_layout(sample)
+  filled = lines.filter(line => not line.is_blank())
+  sample = filled.first_items(sample_size)
+  commonest = layout_of_rows(filled)
   (by_headings, headings) = csv_layout(text, commonest) else return commonest
   if by_headings == commonest or lines[headings.line - 1..].any(line => line.has('"')) {
     return by_headings
@@ -83,6 +83,22 @@ fn Layout.suits(self, line: Str) -> Bool {
 
 fn Layout.finds_amount(self, lines: [Str]) -> Bool {
   rows.split(lines, @separator).any(row => row.cells.any(cell => may_be_amount(cell)))
+}
+
+// What most lines have, unless that's no separator only because their rows stop at the first cell.
+fn layout_of_rows(lines: [Str]) -> Layout {
+  commonest = commonest_layout(lines.first_items(sample_size))
+  if commonest != :list { return commonest }
+  [Layout.tabs, :semicolons].first_where(layout => layout.has_short_rows(lines)) else :list
+}
+
+// Whether headings of several cells stand over a row of just one, and a longer row with an amount.
+fn Layout.has_short_rows(self, lines: [Str]) -> Bool {
+  sample = rows.split(lines.first_items(sample_size), @separator)
+  at = shape.find_headings(sample) else return false
+  sample[at].cells.size > 1
+    and sample[at + 1..].any(row => row.cells.size == 1)
+    and @finds_amount(lines[sample[at].last_line..].filter(line => @suits(line)))
 }
 
 fn commonest_layout(lines: [Str]) -> Layout {

@@ -93,6 +93,11 @@ test "a separator that ends most rows is no sign of a split, and a tab never is"
   expect summary("Who\tAmount\nAnn\t5\nBo\t6\t\t") == "5.00 6.00 ?@1"
 }
 
+test "a list stays a list if only its title, or only one of its lines, has a separator" {
+  text = each("Purchases|Q4\n5\n6\n7", "Purchases|Q4\n5\n6\n7\nRun by|Ann", "Amount\n5\n6|7\n8")
+  expect likely_layout(text.replace("|", each("\t", ";"))) == :list
+}
+
 test "a report's title isn't taken for its headings" {
   expect summary("Purchases, Q4\nDate,Who,Amount\n1/2/26,Ann,5.00\n1/2/26,Bo,6.00")
     == "5.00 6.00 ?@1 ?@2"

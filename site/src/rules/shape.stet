@@ -11,6 +11,8 @@ pub type Shape {
   usual_size: Size,
   separator: Ascii?,
 }
+  // Every heading has a column, however short the rows are.
+  claim @headings.size <= @width
 
 // The headings are looked for in no more than this many rows.
 pub const top_size = 20
@@ -25,7 +27,8 @@ pub fn measure(sample: [Row], separator: Ascii?) -> Shape {
   usual_size = usual_size_of(sample[(at else 0)..], separator)
 
   // Unquoted commas can give most rows a cell too many, so there the headings decide.
-  width = if separator == some(',') and headings.size > 1 { headings.size } else { usual_size }
+  headings_decide = separator == some(',') and headings.size > 1
+  width = if headings_decide { headings.size } else { max(headings.size, usual_size) }
   Shape { headings, width, usual_size, separator }
 }
 
