@@ -1,6 +1,6 @@
 import test_tabs { BrowserTab, css, open_tab, wait }
-import ../pages { paste, tally }
-import ../rules/samples { short_ledger }
+import ../pages { headline, paste, tally }
+import ../rules/samples { short_ledger, three_laps }
 
 with test_tabs
 
@@ -224,6 +224,55 @@ test "choices last for as long as their list does, whether it's typed or pasted"
   expect tab.value("Your amounts") == text
   expect (tab.value("Written as") == "comma") == change.is_same_list
   expect tally(tab).ends_with("Set aside 2") == change.is_same_list
+}
+
+// The even list and 132 of 59.00 are Acme's Net, and its Gross is a fifth more.
+fn net_and_gross() -> List<Text> {
+  rows = (three_laps() + List.filled(132, "59.00")).map(net => {
+    cents = net.replace(".", "").to_int() else panic("{net} is in cents")
+    gross = (cents * 12 + 5) / 10
+    "Acme,{net},{gross / 100}.{(gross % 100).zero_pad(2)}"
+  })
+
+  [Text("Supplier,Net,Gross")] + rows
+}
+
+type NextLedger = corrected | reversed | unrelated
+
+test "a ledger that's corrected or sorted keeps her choices, whether it's pasted or opened" {
+  set_time_limit(120s)
+  (next, is_pasted) = (each(NextLedger.all), each(true, false))
+  var lines = net_and_gross()
+  tab = open_tab("/")
+  tab.set_frame_rate(4)
+  paste(tab, lines)
+  tab.type("Column", "Net")
+  tab.click("Set aside 59.00")
+  match next {
+    :corrected => for line in [101, 801] {
+      lines[line - 1] = lines[line - 1].replace("Acme", "Bolt")
+    }
+    :reversed => lines[1..].reverse()
+    :unrelated => lines = [lines[0], "Cole,59.00,70.80", "Cole,59.00,70.80", "Dale,10.00,12.00"]
+  }
+
+  if is_pasted {
+    tab.press_in("Your amounts", "ctrl+a")
+    tab.paste("Your amounts", lines.join("\n"))
+  } else {
+    tab.add_file("q4.csv", "text/csv", lines.join("\r\n").bytes)
+    tab.drop_files("Your amounts", ["q4.csv"])
+  }
+
+  expect tab.value("Your amounts").lines() == lines.map(line => line[..])
+  if next == :unrelated {
+    expect tab.value("Column") == "2" and tally(tab) == "Tested 3, Zeros 0, Unreadable 1"
+    tab.type("Column", "Net")
+    expect tally(tab) == "Tested 3, Zeros 0, Unreadable 1"
+  } else {
+    expect tally(tab) == "Tested 900, Zeros 0, Unreadable 1, Set aside 132"
+    expect tab.value("Column") == "1" and headline(tab, "audit") == "Close to Benford's law"
+  }
 }
 
 test "rows with ditto marks are all counted" {
