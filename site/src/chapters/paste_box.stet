@@ -44,7 +44,7 @@ action open_file(files: List<File>) {
   }
 
   if await Files.read_bytes(file) is some(bytes) and file_text.decode(bytes) is some(text) {
-    load(Work { text })
+    load(pasted.work_from_file(text))
   } else {
     @file_problem = "That file isn't plain text. Save it as CSV, or copy its cells and paste them."
   }

@@ -80,6 +80,11 @@ pub fn edit_text(text: Str) {
   @text = text
 }
 
+// A file may be her own list again, corrected or sorted in a spreadsheet.
+pub fn work_from_file(text: Str) -> Work {
+  Work { text, choices: if edits.share_most_lines(@text, text) { @chosen } else { Choices {} } }
+}
+
 // Returns what was there before.
 pub fn replace_work(work: Work) -> Work {
   Work { text: replace(edit @text, work.text), choices: replace(edit @chosen, work.choices) }
