@@ -458,3 +458,38 @@ test "a row may have as many cells as the headings, but no more" {
   paste(tab, ["Supplier;Amount;Note", "Ann;5.00", row, "Cy;7.00", "Di;8.00"])
   expect figures(tab) == expected
 }
+
+test "a title with a number in it is unreadable, and doesn't hide the headings" {
+  dated = "Date,Amount,Supplier\n2026-01-02,100.00,Acme\n2026-01-03,250.00,Bolt"
+  with_balance = "Supplier,Amount,Balance\nAcme,100.00,100.00\nBolt,250.00,350.00"
+  (title, rows, names) =
+    each(("Year,2026", dated, 3), ("Year,2026,", dated, 3), ("4000,Purchases,Q4", with_balance, 1))
+  tab = open_tab("/")
+  paste(tab, [title, rows])
+  expect figures(tab) == "Tested 2, Zeros 0, Unreadable 2, net 350.00"
+  expect noted_source(tab)
+    .ends_with("| Column: Amount, column 2 of 3 | Names: Supplier, column {names} of 3")
+}
+
+test "a title's number doesn't make up the numbers for a verdict" {
+  tab = open_tab("/")
+  paste(
+    tab,
+    [Text("Year,2026"), "Date,Amount,Supplier"] + even_lines(299).map(it => "2026-01-02,{it},Acme"),
+  )
+  expect headline(tab, "audit") == "No verdict: too few amounts"
+  expect tally(tab) == "Tested 299, Zeros 0, Unreadable 2"
+}
+
+test "invoices above a row that only looks like headings are still tested" {
+  (text, expected) = each(
+    (
+      "Acme,100.00\nBolt,250.00\nCole,VOID,cancelled\nCy,7.00\nDi,8.00",
+      "Tested 4, Zeros 0, Unreadable 1, net 365.00",
+    ),
+    ("100\n250\nTotal\n7", "Tested 3, Zeros 0, Unreadable 1, net 357.00"),
+  )
+  tab = open_tab("/")
+  paste(tab, [text])
+  expect figures(tab) == expected
+}
