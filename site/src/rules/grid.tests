@@ -408,6 +408,60 @@ test "whatever titles a report has, its Amount column is read" (
     == List.filled_by(20, i => some(100 + i))
 }
 
+// What a title may have in a cell, besides words.
+table Figure | text: Str {
+  year       | "2026"
+  zero       | "0"
+  balance    | "($7.50)"
+  dashed     | "50.-"
+}
+
+// The figure takes the place of one of the words.
+data NumberedTitle { words: TitleCells, figure: Figure, place: u8, is_padded: Bool }
+type TitleCells = Int where 1 <= it <= 5
+
+test "titles above headings that name money change nothing but the count of unreadable rows" (
+  drawn: List<NumberedTitle>,
+  report: Report,
+  later_rows: u8,
+) {
+  separator = each("\t", ";", ",")
+  titles = drawn.first_items(19).map(title => {
+    var cells = List.filled(title.words, Text("Report"))
+    cells[Int(title.place) % title.words] = title.figure.text
+    if title.is_padded { cells.grow_by(max(0, 3 - title.words), "") }
+    cells.join(separator)
+  })
+
+  dollars = List.filled_by(Int(later_rows) + 1, i => 100 + i)
+  body = [Text(report.headings)] + dollars.map(it => report.row.replace("#", "{it}"))
+  text = (titles + body).join("\n").replace("|", separator)
+  amounts = dollars.map(it => if report == :named { "{it}.25" } else { "{it}.00" })
+  unreadable = List.filled_by(titles.size + 1, i => "?@{i + 1}")
+  expect summary(text) == (amounts + unreadable).join(" ")
+
+  // That holds whichever column she chooses.
+  grid = split(text, likely_layout(text))
+  expect grid.names() == report.headings.split_text("|").map(heading => Text(heading))
+  for column in 0..grid.width() {
+    expect not grid.entries(column)[..titles.size].any(entry => is_number(entry.text))
+  }
+}
+
+test "rows count as titles only above several headings, one of them money's with numbers under it" {
+  (rest, expected) = each(
+    ("Who,Total\nBo,6", "6.00 ?@1 ?@2"),
+    ("Who,Total\nBo,n/a\nCy,0", "zero@4 ?@1 ?@2 ?@3"),
+    ("Who,Net\nBo,6", "5.00 6.00 ?@2"),
+    (",Total\nBo,6", "5.00 6.00 ?@2"),
+    ("Total,n/a\nBo,6", "5.00 6.00 ?@2"),
+    ("Who,Total", "5.00 ?@2"),
+    ("Who,Net\nWho,Total\nBo,6", "5.00 6.00 ?@2 ?@3"),
+    ("Who,Total\nBo,6\nWho,Total\nCy,7", "6.00 7.00 ?@1 ?@2 ?@4"),
+  )
+  expect summary("Ann,5\n{rest}".replace(",", each("\t", ";", ","))) == expected
+}
+
 table Heading   | text: Str          | is_passed_over: Bool {
   vat           | "VAT"              | true
   vat_amount    | "vat_amount"       | true
