@@ -110,7 +110,7 @@ Each row of a paste gives one *entry*, which is normally its cell in the tested 
 - **Well-formed CSV is read as CSV.** That's text with commas or semicolons that has headings, and as many cells in every later row that isn't blank. The exception is two quotes that stand alone in cells on different lines, which are ditto marks.
 - **In any other text,** quotes make a cell too, even over several lines. But any two that each stand alone in a cell are ditto marks, and a quote isn't taken to run over what looks like another row with a number in it, unless its own line is plainly unfinished. Whenever quotes join lines, the page says so.
 - **Another layout can pass for CSV by chance,** as `Nr;Betrag, EUR⏎1;12,50` and `Betrag, EUR⏎12,50` do at their commas. So where nothing is quoted, the guess stays with the layout of most lines if that finds amounts, and either it fits the headings or a title too, or the headings have a comma and then a space.
-- **The headings** are the fullest row near the top that has no number for a cell, so a report's titles may come above them.
+- **The headings** are the fullest of the first 20 rows that have no number for a cell, or the first such if several are as full. If that row fills several cells, and one of them names money and has a number under it, every row above it is a title. A title counts as unreadable, and doesn't outvote the rows in the guess at the layout. In any other paste, the headings also have to be fuller than every row above them, and those rows are read like the rest.
 - **With tabs or semicolons, a row may have as many cells as the headings,** however few the other rows have, and each heading is offered as a column. If most rows stop at their first cell, the layout is still guessed from the headings, provided that a longer row has an amount.
 - **A row with too many cells** is unreadable, since an unquoted comma may have shifted its columns. Spare cells that are empty are allowed only if most rows have them, or if tabs separate them. Where commas separate them and most rows leave off their last cells, a longer one is unreadable if it has a comma that looks like part of a name or an amount. A shifted row can still be misread if it's no longer than most rows.
 - **A point straight after Rs, kr or Fr** is the currency's, so Rs.50 is fifty, and Rs -.50 is a half.

@@ -16,6 +16,13 @@ test "repeats are listed by how often they appear, and what's left out by its li
   expect tab.is_visible("There are none. Every entry has a first digit.")
 }
 
+test "a title's number is listed with the reason that it wasn't read" {
+  tab = open_tab("/")
+  paste(tab, ["Year,2026", "Run by,Ann", "Date,Amount,Supplier", "2026-01-02,100.00,Acme"])
+  expect cells(tab, ".left-out")
+    == "1|2026 (above the headings)|Unreadable|2|Ann|Unreadable|3|Amount|Unreadable"
+}
+
 test "setting a spike's cause aside retests the rest, and the verdict says what's missing" {
   tab = open_tab("/")
   paste(tab, even_lines(1000) + List.filled(150, "49"))

@@ -3,7 +3,7 @@ import unicode
 import ./ledger { Entry }
 import ./notation { is_number }
 import ./rows { Row }
-import ./shape { Shape }
+import ./shape { Shape, names_money, sample_size }
 import ./well_formed
 
 pub table Layout | label: Str               | separator: Ascii? {
@@ -12,9 +12,6 @@ pub table Layout | label: Str               | separator: Ascii? {
   semicolons     | "Columns, by semicolons" | ';'
   commas         | "Columns, by commas"     | ','
 }
-
-// The guesses below count what they find in no more than this many rows.
-const sample_size = 200
 
 pub type Grid { pub readonly rows: List<Row>, shape: Shape }
 
@@ -85,11 +82,23 @@ fn Layout.finds_amount(self, lines: [Str]) -> Bool {
   rows.split(lines, @separator).any(row => row.cells.any(cell => may_be_amount(cell)))
 }
 
-// What most lines have, unless that's no separator only because their rows stop at the first cell.
+// What most lines have, unless titles or rows of a single cell would outvote the headings.
 fn layout_of_rows(lines: [Str]) -> Layout {
-  commonest = commonest_layout(lines.first_items(sample_size))
+  sample = lines.first_items(sample_size)
+  for layout in [Layout.tabs, :semicolons, :commas] {
+    if layout.wins_without_titles(sample) { return layout }
+  }
+
+  commonest = commonest_layout(sample)
   if commonest != :list { return commonest }
   [Layout.tabs, :semicolons].first_where(layout => layout.has_short_rows(lines)) else :list
+}
+
+// Whether it finds headings that name money, and is the commonest layout from there down.
+fn Layout.wins_without_titles(self, lines: [Str]) -> Bool {
+  found = rows.split(lines, @separator)
+  at = shape.find_money_headings(found) else return false
+  commonest_layout(lines[found[at].line - 1..]) == self
 }
 
 // Whether headings of several cells stand over a row of just one, and a longer row with an amount.
@@ -147,7 +156,7 @@ pub fn split(text: Str, layout: Layout) -> Grid {
   claim result.rows == rows.split(text.lines(), layout.separator, csv_width(text, layout))
 
   found = rows.split(text.lines(), layout.separator, csv_width(text, layout))
-  Grid { shape: shape.measure(found.first_items(sample_size), layout.separator), rows: found }
+  Grid { shape: shape.measure(found, layout.separator), rows: found }
 }
 
 // A text with no quotes is split the same way whether or not it's well-formed.
@@ -183,10 +192,13 @@ pub fn Grid.long_rows(self) -> List<Span> {
     .map(row => Span { line: row.line, last_line: row.last_line })
 }
 
-// A row that doesn't fit is given whole, in a form that doesn't read as an amount.
+// A row that doesn't fit is given whole, and a title's number is marked, so that neither reads as
+// an amount.
 fn Grid.cell_in(self, row: Row, column: Size) -> Text {
   if not @shape.fits(row) { return row.cells.join(" | ") }
-  unquoted(row.cell(column).trim())
+  cell = unquoted(row.cell(column).trim())
+  is_title = row.line < @rows[@shape.title_count].line
+  if is_title and is_number(cell) { "{cell} (above the headings)" } else { cell }
 }
 
 // A CSV file with one column has no separators, but it still quotes an amount such as "1,200".
@@ -236,11 +248,6 @@ fn Grid.numbers_in(self, column: Size) -> List<Text> {
 fn Grid.score(self, column: Size) -> (Int, Int) {
   numbers = @numbers_in(column)
   (numbers.count(cell => not cell.bytes.all(byte => byte.is_digit())), numbers.size)
-}
-
-fn names_money(heading: Str) -> Bool {
-  words: List<Str> = ["amount", "total", "gross", "betrag", "montant", "importe"]
-  words.any(word => heading.lower_ascii().contains(word))
 }
 
 fn names_tax_or_balance(heading: Str) -> Bool {

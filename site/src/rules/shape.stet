@@ -4,10 +4,12 @@ import ./notation { is_number }
 import ./rows { Row }
 
 // `usual_size` is the number of cells in most rows. It's more than `width` if they end with a spare
-// separator, and less if they leave off their empty cells.
+// separator, and less if they leave off their empty cells. `title_count` is the number of rows
+// above headings that name money. Above other headings, a row may be an invoice.
 pub type Shape {
   pub readonly headings: List<Text>,
   pub readonly width: Size,
+  pub readonly title_count: Size,
   usual_size: Size,
   separator: Ascii?,
 }
@@ -17,32 +19,68 @@ pub type Shape {
 // The headings are looked for in no more than this many rows.
 pub const top_size = 20
 
-pub fn measure(sample: [Row], separator: Ascii?) -> Shape {
-  if sample.is_empty() {
-    return Shape { headings: [], width: 1, usual_size: 1, separator }
+// The guesses count what they find in no more than this many rows.
+pub const sample_size = 200
+
+pub fn measure(pasted: [Row], separator: Ascii?) -> Shape {
+  if pasted.is_empty() {
+    return Shape { headings: [], width: 1, title_count: 0, usual_size: 1, separator }
   }
 
-  at = find_headings(sample)
+  sample = pasted.first_items(sample_size)
+  at = find_headings(pasted)
   headings = at.map(index => copy sample[index].cells) else List<Text>()
   usual_size = usual_size_of(sample[(at else 0)..], separator)
 
   // Unquoted commas can give most rows a cell too many, so there the headings decide.
   headings_decide = separator == some(',') and headings.size > 1
   width = if headings_decide { headings.size } else { max(headings.size, usual_size) }
-  Shape { headings, width, usual_size, separator }
+  Shape { headings, width, title_count: find_money_headings(pasted) else 0, usual_size, separator }
 }
 
-// The headings have no number among them, and fill more cells than any title above them.
-pub fn find_headings(sample: [Row]) -> Size? {
+// The headings have no number among them. Unless they name money, they also have to fill more cells
+// than any row above them.
+pub fn find_headings(pasted: [Row]) -> Size? {
+  if find_money_headings(pasted) is some(at) { return at }
   var found: Size? = none, fullest = (0, 0)
-  for index, row in sample.first_items(top_size) {
+  for index, row in pasted.first_items(top_size) {
     if fullness(row) > fullest {
       fullest = fullness(row)
-      if not row.cells.any(cell => is_number(cell)) { found = index }
+      if not has_number(row) { found = index }
     }
   }
 
   found
+}
+
+// The first of the fullest rows that have no number, if it fills several cells, and one of them
+// names money and has a number under it.
+pub fn find_money_headings(pasted: [Row]) -> Size? {
+  var found: Size? = none, fullest = (0, 0)
+  for index, row in pasted.first_items(top_size) {
+    if fullness(row) > fullest and not has_number(row) {
+      fullest = fullness(row)
+      found = index
+    }
+  }
+
+  at = try found
+  is_money = pasted[at].cells.map(heading => names_money(heading))
+  if fullest.1 < 2 or not is_money.has(true) { return none }
+  for row in pasted[at + 1..] {
+    for column, cell in row.cells.first_items(is_money.size) {
+      if is_money[column] and is_number(cell) { return at }
+    }
+  }
+
+  none
+}
+
+fn has_number(row: Row) -> Bool { row.cells.any(cell => is_number(cell)) }
+
+pub fn names_money(heading: Str) -> Bool {
+  words: List<Str> = ["amount", "total", "gross", "betrag", "montant", "importe"]
+  words.any(word => heading.lower_ascii().contains(word))
 }
 
 // A title such as "Purchases, Q4" is split at its comma, so a cell such as " Q4" only breaks a tie.
