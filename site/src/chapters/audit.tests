@@ -493,3 +493,23 @@ test "invoices above a row that only looks like headings are still tested" {
   paste(tab, [text])
   expect figures(tab) == expected
 }
+
+test "one typo doesn't turn the decimal mark" {
+  (thousands, typo, mark) = each((",", "12,50", "point"), (".", "12.50", "comma"))
+  amounts = List.filled_by(450, i => (500 + 10 * i).with_commas().replace(",", thousands))
+  tab = open_tab("/")
+  paste(tab, amounts + [typo])
+  expect figures(tab) == "Tested 450, Zeros 0, Unreadable 1, net 1,235,250.00"
+  expect headline(tab, "audit") == "No verdict: the range is too narrow"
+  expect tab.value("Written as") == mark
+}
+
+test "it takes over twenty amounts with thousands to outweigh a typo" {
+  (copies, expected) = each(
+    (21, "Tested 22, Zeros 0, Unreadable 1, net 105,640.00"),
+    (20, "Tested 22, Zeros 0, Unreadable 0, net 962.30"),
+  )
+  tab = open_tab("/")
+  paste(tab, [Text("850")] + List.filled(copies, "4,990") + ["12,50"])
+  expect figures(tab) == expected
+}
