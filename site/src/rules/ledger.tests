@@ -1,3 +1,4 @@
+import sim
 import ./reading { amount_of }
 
 type Decimals = Int where 0 <= it <= 3
@@ -22,4 +23,66 @@ test "a list that's written in one style is read at its true sizes" (
   })
 
   expect tally(entries, likely_mark(entries)).amounts == with_point.filter_map(it => amount_of(it))
+}
+
+// The kinds of entry that a list may have, as they're written with a decimal point.
+table Spelling | texts: Str {
+  whole        | "850|$7|50.-|1 200"
+  thousands    | "4,990|(12,500)|$100,000"
+  decimals     | "12.50|1,200.50|0.00|.5|1,000,000"
+  silent       | "0|n/a|"
+}
+
+fn written(spelling: Spelling, mark: DecimalMark, count: Size) -> List<Entry> {
+  texts = spelling.texts.split_text("|")
+  List.filled_by(count, _ => {
+    text = sim.one_of(texts)
+    swapped = text.replace(",", "_").replace(".", ",").replace("_", ".")
+    Entry { line: 1, text: if mark is :point { text } else { swapped } }
+  })
+}
+
+type Few = Int where 0 <= it <= 3
+
+test "a few slips in the other style change no whole amount's size" (
+  slips: Few,
+  spare: u8,
+  mark: DecimalMark,
+) {
+  other: DecimalMark = if mark is :point { :comma } else { :point }
+  amounts = written(:whole, mark, 1) + written(:thousands, mark, slips * 20 + 1 + spare)
+  entries = written(:decimals, other, slips) + amounts
+  found = tally(entries, likely_mark(entries))
+  expect found.amounts == tally(amounts, mark).amounts and found.unreadable.size == slips
+}
+
+// How many entries are written in one mark's style. The thousands are counted from a multiple of
+// twenty, so that they often fall on the limit.
+data Style { twenties: Few, more_thousands: Few, decimals: Few }
+
+fn Style.thousands(self) -> Int { @twenties * 20 + @more_thousands }
+
+test "the guess at the mark follows from how many entries there are of each kind" (
+  point: Style,
+  comma: Style,
+  wholes: Few,
+  silent: Few,
+) {
+  entries = written(:whole, :point, wholes)
+    + written(:silent, :point, silent)
+    + written(:thousands, :point, point.thousands())
+    + written(:thousands, :comma, comma.thousands())
+    + written(:decimals, :point, point.decimals)
+    + written(:decimals, :comma, comma.decimals)
+  for_point = wholes > 0 and point.thousands() > 20 * comma.decimals
+  for_comma = wholes > 0 and comma.thousands() > 20 * point.decimals
+  is_comma = if for_point != for_comma {
+    for_comma
+  } else if point.decimals != comma.decimals {
+    comma.decimals > point.decimals
+  } else {
+    wholes > 0 and comma.thousands() > 0 and point.thousands() == 0
+  }
+
+  expect (likely_mark(entries) == :comma) == is_comma
 }
