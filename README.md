@@ -115,7 +115,8 @@ Each row of a paste gives one *entry*, which is normally its cell in the tested 
 - **A row with too many cells** is unreadable, since an unquoted comma may have shifted its columns. Spare cells that are empty are allowed only if most rows have them, or if tabs separate them. Where commas separate them and most rows leave off their last cells, a longer one is unreadable if it has a comma that looks like part of a name or an amount. A shifted row can still be misread if it's no longer than most rows.
 - **A point straight after Rs, kr or Fr** is the currency's, so Rs.50 is fifty, and Rs -.50 is a half.
 - **A dash for the decimals,** as in `50.-` or `1.200,–`, makes a whole amount whichever mark is chosen. It's a hyphen or an en dash, and several in a row count as one, so `50.--` is fifty. The mark before it can't also be between the thousands, so `1.200.-` is unreadable, as `12.50.-` is.
-- **The layout, the column and the decimal mark are guessed.** The page shows its guesses and how the first amounts were read, and each guess can be changed. Where both marks read as many entries, 1.200 is twelve hundred if the list has whole amounts such as 850, and otherwise it's 1.20.
+- **The layout, the column and the decimal mark are guessed.** The page shows its guesses and how the first amounts were read, and each guess can be changed.
+- **A few typos don't turn the decimal mark.** The guess is the point if the list has a whole amount such as 850, and its entries like 4,990, which each mark reads at a different size, are more than twenty times as many as those that only a decimal comma can read. The same goes for 4.990, with the marks swapped. If both apply, or neither, it's the mark that reads more entries. Where they read as many, 1.200 is twelve hundred if the list has a whole amount and nothing like 4,990, and otherwise it's 1.20.
 - **The guess passes over a tax or a balance** when another column holds money. That's a heading whose first word is VAT or Tax, or that has the word Balance, in any case of letters. A word is a run of letters, so VAT_amount is passed over and Taxable isn't. A column holds money if its first 200 rows have a number under a heading that names money (Amount, Total, Gross, Betrag, Montant or Importe), or one with a decimal mark, a sign or a currency. If only taxes and balances hold money, none is passed over. Any column can still be chosen.
 - **Choices last as long as their list.** The layout, the column, Names, the mark and what's set aside outlast an edit, a paste or an opened file if over half of the shorter list's lines are in the other too, in any order. Blank lines don't count, and each copy of a line does. They also outlast an edit or a paste whose start and end together keep most of the shorter text. A made-up example starts afresh. The page's Undo brings choices back with their list. Choosing a layout has the column and Names guessed again.
 - **Undo** is offered for ten seconds when a button replaces the reader's own list or clears her invented amounts. If it replaces newer ones, that can be undone too.

@@ -9,8 +9,10 @@ test "a list that's written in one style is read at its true sizes" (
   mark: DecimalMark,
   drops_last_zeros: Bool,
 ) {
-  // A small amount shows the style. Without one, 1.200 and 3.400 could be read either way.
-  with_point = (drawn.map(units => Int(units)) + [85, 12_000]).map(units => {
+  // A small amount shows the style. Without one, 1.200 and 3.400 could be read either way, and with
+  // fewer than one in twenty, 0.085 would be taken for a slip.
+  small = List.filled(drawn.size / 20 + 1, 85)
+  with_point = (drawn.map(units => Int(units)) + small + [12_000]).map(units => {
     scale = 10.pow(decimals)
     fraction = if decimals == 0 { "" } else { (units % scale).zero_pad(decimals) }
     shown = if drops_last_zeros { fraction.trim_end_chars("0") } else { fraction[..] }
@@ -23,6 +25,11 @@ test "a list that's written in one style is read at its true sizes" (
   })
 
   expect tally(entries, likely_mark(entries)).amounts == with_point.filter_map(it => amount_of(it))
+}
+
+test "a list that has three decimals can be taken for one with thousands and a slip" {
+  lines = [Text("12"), "0.085"] + List.filled(21, "4.991")
+  expect likely_mark(lines.map(text => Entry { line: 1, text })) == :comma
 }
 
 // The kinds of entry that a list may have, as they're written with a decimal point.
