@@ -513,3 +513,16 @@ test "it takes over twenty amounts with thousands to outweigh a typo" {
   paste(tab, [Text("850")] + List.filled(copies, "4,990") + ["12,50"])
   expect figures(tab) == expected
 }
+
+test "a point that's apart from its currency is a decimal point, and the comma can't read it" {
+  (first, guessed, with_comma) = each(
+    ("Rs -.50", "9.50", "Tested 1, Zeros 0, Unreadable 1, net 10.00"),
+    ("Rs .50", "10.50", "Tested 1, Zeros 0, Unreadable 1, net 10.00"),
+    ("Rs.50", "60.00", "Tested 2, Zeros 0, Unreadable 0, net 60.00"),
+  )
+  tab = open_tab("/")
+  paste(tab, [first, "10"])
+  expect figures(tab) == "Tested 2, Zeros 0, Unreadable 0, net {guessed}"
+  tab.type("Written as", "1.234,56")
+  expect figures(tab) == with_comma
+}
