@@ -28,6 +28,12 @@ pub fn count_whole_digits(text: Str, mark: DecimalMark) -> Size? {
     count == numerals.digits_of(text).size
   }
 
+  claim if result is some(count)
+      and text.bytes.find_where(byte => byte is '0'..='9') is some(first)
+      and numerals.has_leading_mark(text, first) {
+    count == 0
+  }
+
   claim if numerals.is_plain(text, mark) { result is not none }
 
   start = try text.bytes.find_where(byte => byte.is_digit())

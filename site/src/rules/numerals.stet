@@ -22,6 +22,13 @@ pub spec fn follows_abbreviation(text: [u8], start: Int, mark: DecimalMark) -> B
     and text[start - 2] is 'a'..='z' | 'A'..='Z'
 }
 
+// As in ".50", "$,50" and "Rs -.50", where a point or a comma that ends no word leads the digits.
+pub spec fn has_leading_mark(text: [u8], start: Int) -> Bool {
+  1 <= start <= text.size
+    and text[start - 1] is '.' | ','
+    and (start == 1 or text[start - 2] is not 'a'..='z' | 'A'..='Z')
+}
+
 // As in "50.-" and "1.200,– €", which are whole under either mark.
 pub spec fn is_dashed(text: [u8]) -> Bool {
   last = text.find_last_where(byte => byte is '0'..='9') else return false

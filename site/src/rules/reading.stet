@@ -38,6 +38,13 @@ pub fn read(text: Str, mark: DecimalMark) -> Reading {
     found.power == digits_of(text).size - digits_of(text.bytes[..at]).size - 1
   }
 
+  // With a point or a comma before its digits it's less than one, whichever mark is chosen.
+  claim if result is :amount(found)
+      and text.bytes.find_where(byte => byte is '0'..='9') is some(first)
+      and numerals.has_leading_mark(text, first) {
+    found.power < 0
+  }
+
   // Nothing with a digit from 1 to 9 is ever put down as a zero, and nor is a text with no digits.
   claim if result is :zero {
     text.has('0') and every byte in text.bytes { byte is not '1'..='9' }
