@@ -25,7 +25,7 @@ Each row of a paste gives one *entry*, which is normally its cell in the tested 
 - **The page around those functions is only tested:** that it gives them your current list and choices, and shows their answers.
 
 **First digits are read exactly from the text.**
-- Proved: an amount's first digit is the first character from 1 to 9 in its entry, and its later digits are the entry's. Its size follows the decimal mark in use, and it's a whole number if a dash stands for its decimals. Each digit's count is the number of amounts that begin with it.
+- Proved: an amount's first digit is the first character from 1 to 9 in its entry, and its later digits are the entry's. Its size follows the decimal mark in use, and it's a whole number if a dash stands for its decimals. With either mark, it's less than one if a point or a comma comes straight before its digits and not straight after a letter. Each digit's count is the number of amounts that begin with it.
 - Proved: an entry that's just a number, written with the mark in use, is always read. That's 1234, 1234.5 or 1,234.50 with a point, and 1234, 1234,5 or 1.234,50 with a comma.
 - Only tested: that signs, currencies, other groupings, one dash or several for the decimals and a leading mark (.50) are accepted, and that dates, references such as INV-1042 and entries with ¢ aren't. The size of an amount such as Rs.50, whose mark comes straight after a letter, is only tested too.
 
@@ -113,7 +113,7 @@ Each row of a paste gives one *entry*, which is normally its cell in the tested 
 - **The headings** are the fullest of the first 20 rows that have no number for a cell, or the first such if several are as full. If that row fills several cells, and one of them names money and has a number under it, every row above it is a title. A title counts as unreadable, and doesn't outvote the rows in the guess at the layout. In any other paste, the headings also have to be fuller than every row above them, and those rows are read like the rest.
 - **With tabs or semicolons, a row may have as many cells as the headings,** however few the other rows have, and each heading is offered as a column. If most rows stop at their first cell, the layout is still guessed from the headings, provided that a longer row has an amount.
 - **A row with too many cells** is unreadable, since an unquoted comma may have shifted its columns. Spare cells that are empty are allowed only if most rows have them, or if tabs separate them. Where commas separate them and most rows leave off their last cells, a longer one is unreadable if it has a comma that looks like part of a name or an amount. A shifted row can still be misread if it's no longer than most rows.
-- **A point straight after Rs, kr or Fr** is the currency's, so Rs.50 is fifty, and Rs -.50 is a half.
+- **A point straight after Rs, kr or Fr** is the currency's, so Rs.50 is fifty with either mark. Rs .50 and Rs -.50 are halves with the point, and unreadable with the comma, as -.50 is.
 - **A dash for the decimals,** as in `50.-` or `1.200,–`, makes a whole amount whichever mark is chosen. It's a hyphen or an en dash, and several in a row count as one, so `50.--` is fifty. The mark before it can't also be between the thousands, so `1.200.-` is unreadable, as `12.50.-` is.
 - **The layout, the column and the decimal mark are guessed.** The page shows its guesses and how the first amounts were read, and each guess can be changed.
 - **A few typos don't turn the decimal mark.** The guess is the point if the list has a whole amount such as 850, and its entries like 4,990, which each mark reads at a different size, are more than twenty times as many as those that only a decimal comma can read. The same goes for 4.990, with the marks swapped. If both apply, or neither, it's the mark that reads more entries. Where they read as many, 1.200 is twelve hundred if the list has a whole amount and nothing like 4,990, and otherwise it's 1.20.

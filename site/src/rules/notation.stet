@@ -41,16 +41,18 @@ pub fn count_whole_digits(text: Str, mark: DecimalMark) -> Size? {
   (before, number, after) = (text[..start], text[start..end], text[end..])
   follows_mark = start > 0 and text[start - 1] == mark.symbol
 
-  // The point in "Rs.50" is the currency's, but the one in "Rs -.50" isn't.
+  // The point in "Rs.50" is the currency's, but the one in "Rs -.50" isn't, even where the comma is
+  // the decimal mark.
   may_end_word = start > 1 and text[start - 2] is 'a'..='z' | 'A'..='Z'
+  is_leading = start > 0 and text[start - 1] is '.' | ',' and not may_end_word
+  if is_leading and not follows_mark { return none }
   prove numerals.is_dashed(text) == numerals.begins_with_dash(after)
   if cut_dash(after) is some((own_mark, rest)) {
-    if before.ends_with(".") and not may_end_word { return none }
-    if not is_whole(number, own_mark) or not is_decoration(before, rest) { return none }
+    if is_leading or not is_whole(number, own_mark) or not is_decoration(before, rest) { return none }
     return text.bytes.count(byte => byte.is_digit())
   }
 
-  if (may_end_word or not follows_mark) and is_decoration(before, after) {
+  if not is_leading and is_decoration(before, after) {
     return count_in_number(number, mark)
   }
 

@@ -51,6 +51,8 @@ test "leading zeros are passed over" {
 test "a point is the currency's only straight after its letters" {
   expect read_back(each("Rs.50", "kr. 50", "50 Fr.")) == "50.00"
   expect read_back(each("Rs .50", "Fr -.50", "kr (.50)", "Rs. .50", "USD.50")) == "0.50"
+  expect read_back(each("-.50", "Rs .50", "Fr -.50", "kr (.50)", "Rs .50,25"), :comma)
+    == "unreadable"
   expect read_back("Rs .500.00") == "unreadable"
   expect read_back("Fr.50.-") == "50.00" and read_back("Fr .50,-", :comma) == "unreadable"
 }
