@@ -462,6 +462,17 @@ test "rows count as titles only above several headings, one of them money's with
   expect summary("Ann,5\n{rest}".replace(",", each("\t", ";", ","))) == expected
 }
 
+test "a title and an invoice can be taken for each other, as README.md says" {
+  expect summary("Year,2026\nDate,Net\nMon,5") == "2,026.00 5.00 ?@2"
+  expect summary("2026\nAmount\n5") == "2,026.00 5.00 ?@2"
+  expect summary("Acme,100\nBolt,Total disputed\nCy,7") == "7.00 ?@1 ?@2"
+  expect summary("12,50\nTotal,EUR\n3,10") == "3.00 ?@1 ?@2"
+}
+
+test "a memo's numbers aren't amounts under a title that's as full as the headings" {
+  expect summary("Year,2026\nAmount,Memo\n5.00,\"Pays\n1041, 1042\"\n6.00,x") == "5.00 6.00 ?@1 ?@2"
+}
+
 table Heading   | text: Str          | is_passed_over: Bool {
   vat           | "VAT"              | true
   vat_amount    | "vat_amount"       | true
