@@ -1,5 +1,7 @@
 # Reviews
 
+Each review is of the commit that it names. The first one's bugs 1 to 4, and the second's typo that turns the decimal mark, have since been fixed. The owner has decided that the other findings stay, and README.md gives them under Limits.
+
 ## 2027-01-09, of 021ccd9
 
 The built page was driven in Chromium, with pastes, keys and opened files. ⏎ is a line break and → is a tab. "The even list" is the 900 amounts 10^(1 + i/300) for i from 0 to 899, rounded to cents.
