@@ -48,13 +48,14 @@ pub fn count_whole_digits(text: Str, mark: DecimalMark) -> Size? {
   if is_leading and not follows_mark { return none }
   prove numerals.is_dashed(text) == numerals.begins_with_dash(after)
   if cut_dash(after) is some((own_mark, rest)) {
-    if is_leading or not is_whole(number, own_mark) or not is_decoration(before, rest) { return none }
+    if is_leading or not is_whole(number, own_mark) or not is_decoration(before, rest) {
+      return none
+    }
+
     return text.bytes.count(byte => byte.is_digit())
   }
 
-  if not is_leading and is_decoration(before, after) {
-    return count_in_number(number, mark)
-  }
+  if not is_leading and is_decoration(before, after) { return count_in_number(number, mark) }
 
   // What's left is an amount such as "$.50", which begins with its mark.
   if follows_mark and is_decoration(text[..start - 1], after) and is_digits(number) {
