@@ -137,7 +137,7 @@ Each row of a paste gives one *entry*, which is normally its cell in the tested 
 
 ## Limits
 
-⏎ is a line break. Unless a line says otherwise, the page gives no warning beyond showing its guesses and listing what it couldn't read. REVIEWS.md has fuller inputs for most of these.
+⏎ is a line break. Unless a line says otherwise, the page gives no warning beyond showing its guesses and listing what it couldn't read.
 
 **Titles and headings**
 - A title's number is still tested if the headings don't name money, as in `Year,2026⏎Date,Net`, or fill just one cell, as in `2026⏎Amount`.
@@ -152,6 +152,8 @@ Each row of a paste gives one *entry*, which is normally its cell in the tested 
 
 **The column**
 - The guess can take Running total, Discount amount or Sales tax amount over a plain Amount to its left. It can take Imported or Importer ID too, if the amounts are whole.
+- The guess looks for a word that names money only in a heading's first 40 characters. So `Value of the goods and services invoiced (amount)` can lose to a Fee on its right.
+- Under a heading such as Net, whole amounts can lose the guess to a column that few rows fill. `Supplier;Net;Discount⏎Ann;100⏎Bo;250;1.50⏎Cy;70` tests Discount.
 - With Debit and Credit, only one side is tested and totalled. If the other is filled with `0.00`, the guess takes Credit.
 
 **The layout and the cells**
