@@ -40,11 +40,24 @@ pub fn paste(tab: BrowserTab, lines: [Text]) {
   tab.paste("Your amounts", lines.join("\n"))
 }
 
-// Pastes over the whole text, which counts as an edit if most of it stays.
-pub fn change(tab: BrowserTab, from: Str, to: Str) {
-  text = tab.value("Your amounts").replace(from, to)
+// The box is never empty in between, so this counts as an edit if most of the text stays.
+pub fn paste_over(tab: BrowserTab, text: Str) {
   tab.press_in("Your amounts", "ctrl+a")
   tab.paste("Your amounts", text)
+}
+
+pub fn change(tab: BrowserTab, from: Str, to: Str) {
+  paste_over(tab, tab.value("Your amounts").replace(from, to))
+}
+
+pub fn drop_file(tab: BrowserTab, text: Str) {
+  tab.add_file("ledger.csv", "text/csv", text.bytes)
+  tab.drop_files("Your amounts", ["ledger.csv"])
+}
+
+pub fn copied_note(tab: BrowserTab) -> Text {
+  tab.click("Copy a note for the audit file")
+  tab.copied() else ""
 }
 
 pub fn tally(tab: BrowserTab) -> Text {

@@ -1,5 +1,7 @@
 import test_tabs { BrowserTab, css, open_tab, wait }
-import ../pages { bars, change, dots_by_slice, dots_match_bars, headline, paste, tally }
+import ../pages {
+  bars, change, copied_note, dots_by_slice, dots_match_bars, headline, paste, tally,
+}
 import ../rules/samples { even_lines, small_repeats_ledger, supplier_ledger, three_laps }
 
 with test_tabs
@@ -102,8 +104,7 @@ test "the copied note has the counts, the verdict with its caution, and each spi
   tab = open_tab("/")
   paste(tab, even_lines(1000) + List.filled(150, "49") + ["7", "7", "7", "0", "x", "y"])
   tab.click("Leave out 7.00")
-  tab.click("Copy a note for the audit file")
-  lines = (tab.copied() else "").lines().map(line => Text(line))
+  lines = copied_note(tab).lines().map(line => Text(line))
   expect lines[2..11] == [
     "Layout: One amount to a line",
     "Decimal mark: point, as in 1,234.56",
@@ -130,8 +131,7 @@ test "the note's net total is exact, with or without a verdict" {
   )
   tab = open_tab("/")
   paste(tab, [text])
-  tab.click("Copy a note for the audit file")
-  expect (tab.copied() else "").contains("\nNet total: {net}\n")
+  expect copied_note(tab).contains("\nNet total: {net}\n")
 }
 
 test "several dashes stand for the decimals, and don't make a credit" {
@@ -143,8 +143,7 @@ test "several dashes stand for the decimals, and don't make a credit" {
 
 // What the copied note has between its title and its counts.
 fn noted_source(tab: BrowserTab) -> Text {
-  tab.click("Copy a note for the audit file")
-  (tab.copied() else "").split_text("\n\n")[1].replace("\n", " | ")
+  copied_note(tab).split_text("\n\n")[1].replace("\n", " | ")
 }
 
 test "the note names the layout, the mark and the columns, whether guessed or chosen" {
@@ -168,15 +167,9 @@ test "the note names the layout, the mark and the columns, whether guessed or ch
 test "the copied note withholds what the page does" {
   tab = open_tab("/")
   paste(tab, ["12", "15", "900"])
-  tab.click("Copy a note for the audit file")
-  note = tab.copied() else ""
+  note = copied_note(tab)
   expect note.contains("No verdict: too few amounts.") and note.contains("Beginning with 1: 2\n")
   expect not note.contains("expected") and not note.contains("Chi-square")
-}
-
-fn with_twelve_prices(copies: Size) -> List<Text> {
-  prices = [505, 515, 525, 535, 545, 555, 565, 575, 585, 595, 5100, 5500]
-  three_laps() + prices.flat_map(price => List.filled(copies, "{price}"))
 }
 
 test "many small repeats are named together, on the page and in the note" {
@@ -195,27 +188,21 @@ test "many small repeats are named together, on the page and in the note" {
   )
   cause = "No single repeated value explains it.{added}"
   tab = open_tab("/")
-  paste(tab, with_twelve_prices(copies))
+  paste(tab, small_repeats_ledger(heading: "Who", times: copies))
   expect tab.texts(css("#audit .spike strong")) == [title]
   expect tab.texts(css("#audit .cause p")) == [cause]
-  tab.click("Copy a note for the audit file")
-  expect (tab.copied() else "").contains("\n{title} {cause}\n")
+  expect copied_note(tab).contains("\n{title} {cause}\n")
 }
 
 test "a value that's set aside isn't counted among the small repeats" {
   tab = open_tab("/")
-  paste(tab, with_twelve_prices(20))
+  paste(tab, small_repeats_ledger(heading: "Who"))
   tab.click("Leave out 505.00")
   expect tab.has_text(css("#audit .cause"), "Together, 11 repeated values appear 220 times,")
 }
 
 fn spike_text(tab: BrowserTab, digit: Int) -> Text {
   tab.texts(css("#audit .spike.digit-{digit} .cause p")).join("")
-}
-
-fn copied_note(tab: BrowserTab) -> Text {
-  tab.click("Copy a note for the audit file")
-  tab.copied() else ""
 }
 
 test "a name with most of a finding's rows gets a sentence, and changes no figure" {
@@ -379,14 +366,7 @@ test "a value that's set aside from Repeated values is compared too" {
 
 test "the comparison is with the whole list, and the spike that stays keeps its own figures" {
   tab = open_tab("/")
-  paste(
-    tab,
-    [Text("Supplier,Amount")]
-      + three_laps().map(line => "Acme,{line}")
-      + List.filled(132, "Bolt,59.00")
-      + List.filled_by(100, i => "Harlow,{4900 + i}")
-      + List.filled(30, "Dale,4999.50"),
-  )
+  paste(tab, supplier_ledger())
   tab.click("Set aside 59.00")
   tab.click("Set aside 4,999.50")
   expect comparison(tab)

@@ -1,5 +1,5 @@
 import test_tabs { BrowserTab, css, open_tab, wait }
-import ../pages { change, headline, paste }
+import ../pages { change, drop_file, headline, paste }
 import ../rules/samples { even_lines, short_ledger, small_repeats_ledger, supplier_ledger }
 
 with test_tabs
@@ -163,8 +163,7 @@ test "a 5 MB file opens its rows and is compared, with a different name in every
   text = "Supplier,Amount,Memo\n{rows.join("\n")}"[..5_000_000]
   tab = open_tab("/")
   tab.set_frame_rate(2)
-  tab.add_file("year.csv", "text/csv", text.bytes)
-  tab.drop_files("Your amounts", ["year.csv"])
+  drop_file(tab, text)
   tab.click("Rows of 59.00")
   expect shown(tab) == "Rows of 59.00: 25,000 rows, 0 credits and a net total of 1,475,000.00."
   expect tab.has_text(css(".shares"), "1–10 of 25,000")

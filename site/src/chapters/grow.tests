@@ -1,10 +1,9 @@
 import test_tabs { BrowserTab, css, open_tab, wait }
+import ../pages { bars }
 
 with test_tabs
 
 fn price(tab: BrowserTab) -> Text { tab.texts(css("#grow .price")).join("") }
-
-fn years(tab: BrowserTab) -> Text { tab.texts(css("#grow .observed")).join(" ") }
 
 test "at 10% a year, the first lap has eight 1s and one 9" {
   tab = open_tab("/")
@@ -12,7 +11,7 @@ test "at 10% a year, the first lap has eight 1s and one 9" {
   tab.type("Years", "2")
   expect price(tab) == "$121.00"
   tab.type("Years", "24")
-  expect years(tab) == "8 4 3 2 2 2 1 2 1"
+  expect bars(tab, "grow") == "8 4 3 2 2 2 1 2 1"
   expect tab.count(css(".footprint")) == 25 and tab.count(css(".footprint.digit-1")) == 8
 
   // 121 is 0.0828 of a lap past the top, which is 29.8 degrees, and 50.1 from the center.

@@ -1,4 +1,5 @@
 import test_tabs { BrowserTab, css, open_tab }
+import ../pages { bars }
 
 with test_tabs
 
@@ -7,14 +8,12 @@ fn invent(tab: BrowserTab, text: Str) {
   tab.press("enter")
 }
 
-fn bars(tab: BrowserTab) -> Text { tab.texts(css("#invent .observed")).join(" ") }
-
 test "each invented amount is filed under its first digit" {
   tab = open_tab("/")
   for text in ["482.5", "$0.07", "4,000", "12,50"] { invent(tab, text) }
   expect tab.texts(css("#invent .written")) == ["482.50", "0.07", "4,000.00", "12.50"]
   expect tab.texts(css("#invent mark")) == ["4", "7", "4", "1"]
-  expect bars(tab) == "1 0 0 2 0 0 1 0 0"
+  expect bars(tab, "invent") == "1 0 0 2 0 0 1 0 0"
   expect tab.value("Amount 5 of 20") == ""
 }
 
@@ -37,7 +36,7 @@ test "the law is shown only once there are twenty, and gives no verdict on them"
   for text in ["19", "150"] { invent(tab, text) }
   expect tab.count(css("#invent .law")) == 0
   tab.click("Fill in the rest for me")
-  expect bars(tab) == "3 1 2 3 3 3 3 1 1"
+  expect bars(tab, "invent") == "3 1 2 3 3 3 3 1 1"
   expect tab.texts(css("#invent .expected")).join(" ") == "6.0 3.5 2.5 1.9 1.6 1.3 1.2 1.0 0.9"
   expect tab.is_visible("3 of these twenty")
   expect tab.has_text(css("#invent"), "There's no verdict on yours.")
@@ -51,7 +50,7 @@ test "amounts can be removed, and outlast a reload" {
   tab.reload()
   expect tab.texts(css("#invent .written")) == ["10.00", "30.00"]
   tab.click("Start again")
-  expect bars(tab) == "0 0 0 0 0 0 0 0 0"
+  expect bars(tab, "invent") == "0 0 0 0 0 0 0 0 0"
 }
 
 test "an amount that's typed but not yet added is kept when the rest are filled in" {

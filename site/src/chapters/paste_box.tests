@@ -1,17 +1,12 @@
 import test_tabs { BrowserTab, css, open_tab, wait }
-import ../pages { headline, paste, tally }
+import ../pages { copied_note, drop_file, headline, paste, paste_over, tally }
 import ../rules/samples { short_ledger, three_laps }
 
 with test_tabs
 
 test "a CSV file is read as if it had been pasted" {
   tab = open_tab("/")
-  tab.add_file(
-    "q4.csv",
-    "text/csv",
-    "No,Who,Amount\r\n1,\"Hill, A\",\"1,200.00\"\r\n2,Bo,0\r\n".bytes,
-  )
-  tab.drop_files("Your amounts", ["q4.csv"])
+  drop_file(tab, "No,Who,Amount\r\n1,\"Hill, A\",\"1,200.00\"\r\n2,Bo,0\r\n")
   expect tally(tab) == "Tested 1, Zeros 1, Unreadable 1"
   expect tab.texts(css(".preview .written")) == ["1,200.00"]
 }
@@ -144,10 +139,7 @@ test "whatever replaces the reader's work, Undo brings all of it back" {
   match replacement {
     :clear => tab.click("Clear")
     :example => tab.click("A month of petty cash")
-    :file => {
-      tab.add_file("q4.csv", "text/csv", "5\n6".bytes)
-      tab.drop_files("Your amounts", ["q4.csv"])
-    }
+    :file => drop_file(tab, "5\n6")
     :earlier_undo => tab.click("Undo")
   }
 
@@ -172,8 +164,7 @@ test "a paste over the old list is read afresh" {
   tab = open_tab("/")
   paste(tab, ["1.200", "3.400"])
   tab.type("Written as", "1.234,56")
-  tab.press_in("Your amounts", "ctrl+a")
-  tab.paste("Your amounts", "12.50\n7.25")
+  paste_over(tab, "12.50\n7.25")
   expect tab.texts(css(".preview .written")) == ["12.50", "7.25"]
 }
 
@@ -210,8 +201,7 @@ test "choices last for as long as their list does, whether it's typed or pasted"
   rows = tab.value("Your amounts")
   text = change.text.replace("#", rows).replace("*", "\n7.000;8.000;h".repeat(10))
   if is_pasted {
-    tab.press_in("Your amounts", "ctrl+a")
-    tab.paste("Your amounts", text)
+    paste_over(tab, text)
   } else if text.strip_prefix(rows) is some(added) {
     tab.focus("Your amounts")
     for letter in added.chars {
@@ -226,7 +216,7 @@ test "choices last for as long as their list does, whether it's typed or pasted"
   expect tally(tab).ends_with("Set aside 2") == change.is_same_list
 }
 
-// The even list and 132 of 59.00 are Acme's Net, and its Gross is a fifth more.
+// Three laps and 132 of 59.00 are Acme's Net, and its Gross is a fifth more.
 fn net_and_gross() -> List<Text> {
   rows = (three_laps() + List.filled(132, "59.00")).map(net => {
     cents = net.replace(".", "").to_int() else panic("{net} is in cents")
@@ -256,13 +246,7 @@ test "a ledger that's corrected or sorted keeps her choices, whether it's pasted
     :unrelated => lines = [lines[0], "Cole,59.00,70.80", "Cole,59.00,70.80", "Dale,10.00,12.00"]
   }
 
-  if is_pasted {
-    tab.press_in("Your amounts", "ctrl+a")
-    tab.paste("Your amounts", lines.join("\n"))
-  } else {
-    tab.add_file("q4.csv", "text/csv", lines.join("\r\n").bytes)
-    tab.drop_files("Your amounts", ["q4.csv"])
-  }
+  if is_pasted { paste_over(tab, lines.join("\n")) } else { drop_file(tab, lines.join("\r\n")) }
 
   expect tab.value("Your amounts").lines() == lines.map(line => line[..])
   if next == :unrelated {
@@ -307,6 +291,5 @@ test "the page says which lines were joined in well-formed CSV" {
   paste(tab, [text])
   expect tally(tab) == "Tested {tested}, Zeros 0, Unreadable 1"
   expect tab.texts(css(".long-rows")) == [said]
-  tab.click("Copy a note for the audit file")
-  expect (tab.copied() else "").contains("\n{said}\n\nTested: {tested},")
+  expect copied_note(tab).contains("\n{said}\n\nTested: {tested},")
 }

@@ -12,29 +12,29 @@ fn said(amounts: [Amount], aside: List<Text>) -> Text? {
   compare(examine(amounts), examine(left)).map(wording.comparison_sentences)
 }
 
-fn even_list() -> List<Amount> { three_laps().map(line => samples.amount(line)) }
+fn three_laps_of_amounts() -> List<Amount> { three_laps().map(line => samples.amount(line)) }
 
 test "the spikes that have gone are named in rising order" {
-  amounts = even_list() + copies("850", 80) + copies("59", 132) + copies("35", 100)
+  amounts = three_laps_of_amounts() + copies("850", 80) + copies("59", 132) + copies("35", 100)
   expect said(amounts, ["850", "59", "35"])
     == "Setting aside 312 of the 1,212 takes the mean absolute deviation from 0.0428 to 0.0013. "
       + "It removes the spikes at 3, 5 and 8."
 }
 
 test "a spike that a larger one hid is uncovered" {
-  expect said(even_list() + copies("59", 400) + copies("850", 40), ["59"])
+  expect said(three_laps_of_amounts() + copies("59", 400) + copies("850", 40), ["59"])
     == "Setting aside 400 of the 1,340 takes the mean absolute deviation from 0.0639 to 0.0094. "
       + "It removes the spike at 5. It uncovers the spike at 8."
 }
 
 test "spikes can be uncovered where none is removed" {
   fives = copies("59", 400) + copies("55", 100)
-  amounts = even_list() + fives + copies("950", 50) + copies("850", 50)
+  amounts = three_laps_of_amounts() + fives + copies("950", 50) + copies("850", 50)
   expect (said(amounts, ["59"]) else "").cut_text(". ").1 == "It uncovers the spikes at 8 and 9."
 }
 
 test "the words are the same when the deviation rises, and a spike that stays isn't named" {
-  expect said(even_list() + copies("59", 132) + copies("12", 20), ["12"])
+  expect said(three_laps_of_amounts() + copies("59", 132) + copies("12", 20), ["12"])
     == "Setting aside 20 of the 1,052 takes the mean absolute deviation from 0.0255 to 0.0263."
 }
 
@@ -46,8 +46,8 @@ test "neither deviation is rounded onto the wrong side of its limit" {
 }
 
 test "there's no comparison if nothing is set aside" {
-  expect said(even_list() + copies("59", 132), []) is none
-  expect said(even_list() + copies("59", 1), ["59"]) is none
+  expect said(three_laps_of_amounts() + copies("59", 132), []) is none
+  expect said(three_laps_of_amounts() + copies("59", 1), ["59"]) is none
   expect said([], []) is none
 }
 

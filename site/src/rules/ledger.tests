@@ -1,6 +1,12 @@
 import sim
 import ./reading { amount_of }
 
+// Takes a text that's written with a decimal point.
+fn entry_with(mark: DecimalMark, text: Str) -> Entry {
+  swapped = text.replace(",", "_").replace(".", ",").replace("_", ".")
+  Entry { line: 1, text: if mark is :point { text } else { swapped } }
+}
+
 type Decimals = Int where 0 <= it <= 3
 
 test "a list that's written in one style is read at its true sizes" (
@@ -19,11 +25,7 @@ test "a list that's written in one style is read at its true sizes" (
     (units / scale).with_commas() + if shown.is_empty() { "" } else { ".{shown}" }
   })
 
-  entries = with_point.map(text => {
-    swapped = text.replace(",", "_").replace(".", ",").replace("_", ".")
-    Entry { line: 1, text: if mark is :point { text } else { swapped } }
-  })
-
+  entries = with_point.map(text => entry_with(mark, text))
   expect tally(entries, likely_mark(entries)).amounts == with_point.filter_map(it => amount_of(it))
 }
 
@@ -42,11 +44,7 @@ table Spelling | texts: Str {
 
 fn written(spelling: Spelling, mark: DecimalMark, count: Size) -> List<Entry> {
   texts = spelling.texts.split_text("|")
-  List.filled_by(count, _ => {
-    text = sim.one_of(texts)
-    swapped = text.replace(",", "_").replace(".", ",").replace("_", ".")
-    Entry { line: 1, text: if mark is :point { text } else { swapped } }
-  })
+  List.filled_by(count, _ => entry_with(mark, sim.one_of(texts)))
 }
 
 type Few = Int where 0 <= it <= 3

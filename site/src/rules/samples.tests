@@ -36,11 +36,15 @@ pub fn supplier_ledger(cloudbooks: Size = 100, bolt: Size = 12) -> List<Text> {
 }
 
 // Twelve prices that each repeat too seldom to be a cause.
-pub fn small_repeats_ledger(heading: Str = "Supplier", name: Str = "Bolt") -> List<Text> {
+pub fn small_repeats_ledger(
+  heading: Str = "Supplier",
+  name: Str = "Bolt",
+  times: Size = 20,
+) -> List<Text> {
   prices = [505, 515, 525, 535, 545, 555, 565, 575, 585, 595, 5100, 5500]
   ["{heading},Amount"]
     + three_laps().map(line => "Acme,{line}")
-    + prices.flat_map(price => List.filled(20, "{name},{price}"))
+    + prices.flat_map(price => List.filled(times, "{name},{price}"))
 }
 
 // It has a blank line, a row of two lines, a credit, an empty name and a quote.
