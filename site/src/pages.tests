@@ -64,3 +64,12 @@ pub fn tally(tab: BrowserTab) -> Text {
   (labels, counts) = (tab.texts(css(".tally dt")), tab.texts(css(".tally dd")))
   List.filled_by(labels.size, i => "{labels[i]} {counts[i]}").join(", ")
 }
+
+pub fn spike_text(tab: BrowserTab, digit: Int) -> Text {
+  tab.texts(css("#audit .spike.digit-{digit} .cause p")).join("")
+}
+
+// What the copied note has between its title and its counts.
+pub fn noted_source(tab: BrowserTab) -> Text {
+  copied_note(tab).split_text("\n\n")[1].replace("\n", " | ")
+}

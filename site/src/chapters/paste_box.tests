@@ -1,5 +1,5 @@
 import test_tabs { BrowserTab, css, open_tab, wait }
-import ../pages { copied_note, drop_file, headline, paste, paste_over, tally }
+import ../pages { drop_file, headline, paste, paste_over, tally }
 import ../rules/samples { short_ledger, three_laps }
 
 with test_tabs
@@ -257,39 +257,4 @@ test "a ledger that's corrected or sorted keeps her choices, whether it's pasted
     expect tally(tab) == "Tested 900, Zeros 0, Unreadable 1, Set aside 132"
     expect tab.value("Column") == "1" and headline(tab, "audit") == "Close to Benford's law"
   }
-}
-
-test "rows with ditto marks are all counted" {
-  tab = open_tab("/")
-  paste(tab, [
-    "Item\tAmount", "Acme\t10.00", "\"\t20.00", "Bolt\t30.00", "\"\t40.00", "Cole\t50.00",
-  ])
-  expect tally(tab) == "Tested 5, Zeros 0, Unreadable 1" and tab.count(css(".long-rows")) == 0
-}
-
-test "the page says when quotes make one entry of several lines" {
-  tab = open_tab("/")
-  lines: List<Text> = ["Who,Amount", "Ann,5", "\"Acme", "High St", "Leeds\",60"]
-  said = "Lines 3 to 5 count as one entry, since quotes join them."
-  paste(tab, lines)
-  expect tally(tab) == "Tested 2, Zeros 0, Unreadable 1" and tab.texts(css(".long-rows")) == [said]
-  paste(tab, lines + lines[1..] + lines[1..])
-  expect tab.texts(css(".long-rows")) == ["{said} The same goes for 2 later rows."]
-}
-
-test "the page says which lines were joined in well-formed CSV" {
-  (text, tested, lines) = each(
-    (
-      "Amount,Memo\n10.00,Goods\n20.00,\"Pays invoices\n1041\n1042, 1043\"\n50.00,Goods",
-      3,
-      "3 to 5",
-    ),
-    ("Item,Amount\n\"Acme,10\nBolt,20\nPipe 5\",30", 1, "2 to 4"),
-  )
-  said = "Lines {lines} count as one entry, since quotes join them."
-  tab = open_tab("/")
-  paste(tab, [text])
-  expect tally(tab) == "Tested {tested}, Zeros 0, Unreadable 1"
-  expect tab.texts(css(".long-rows")) == [said]
-  expect copied_note(tab).contains("\n{said}\n\nTested: {tested},")
 }
