@@ -40,6 +40,15 @@ test "a narrow range is explained, and gets no verdict" {
   expect tab.count(css("#audit .spike")) == 0
 }
 
+test "a factor of over a billion isn't written out, and its wheel labels every other lap" {
+  tab = open_tab("/")
+  paste(tab, ["0.01", "20000000000"])
+  expect checks(tab)[1].contains(", a factor of over a billion. ")
+  expect tab.texts(css("#audit .lap")) == ["0.01", "1", "100", "10,000", "1m", "100m", "10bn"]
+  paste(tab, ["0.01", "9999999"])
+  expect checks(tab)[1].contains(", a factor of 999,999,900. ")
+}
+
 test "a list with no amounts in it says so" {
   tab = open_tab("/")
   paste(tab, ["apples", "pears"])

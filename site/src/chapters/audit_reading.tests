@@ -24,6 +24,22 @@ test "a guess at the column or the decimal mark can be corrected, until the next
   expect tally(tab) == "Tested 40, Zeros 0, Unreadable 0"
 }
 
+test "a heading is cut to 40 characters for the guess, the choices and the note, but not the rows" {
+  rows = "Acme,100.00,1.50\nBolt,100.00,1.50"
+  long = "Value of the goods and services invoiced (amount)"
+  tab = open_tab("/")
+  paste(tab, ["Supplier,{long},Fee", rows])
+  expect tab.texts(css(".preview .written")) == ["1.50", "1.50"]
+  expect tab.texts(css(".choices label:nth-child(2) option"))
+    == ["Supplier", "Value of the goods and services invoiced", "Fee"]
+  tab.click("Show the rows of 1.50")
+  expect tab.texts(css(".listed th")) == ["Line", "Supplier", long, "Fee"]
+  paste(tab, ["Supplier,Amount of the goods and services invoiced this year,Fee", rows])
+  expect tab.texts(css(".preview .written")) == ["100.00", "100.00"]
+  expect copied_note(tab)
+    .contains("\nColumn: Amount of the goods and services invoice, column 2 of 3\n")
+}
+
 test "rows that fill a column which most leave off count towards the verdict" {
   lines = [Text("Supplier|Amount|Note")]
     + three_laps().map(line => "Acme|{line}")

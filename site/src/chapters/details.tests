@@ -1,5 +1,5 @@
 import test_tabs { BrowserTab, css, open_tab }
-import ../pages { headline, paste, tally }
+import ../pages { change, headline, paste, tally }
 import ../rules/samples { even_lines }
 
 with test_tabs
@@ -14,6 +14,19 @@ test "repeats are listed by how often they appear, and what's left out by its li
   paste(tab, ["1", "2"])
   expect tab.is_visible("No amount appears more than once.")
   expect tab.is_visible("There are none. Every entry has a first digit.")
+}
+
+test "an unreadable entry is shown up to 60 characters, and a row that doesn't fit is shown whole" {
+  (xs, ys) = ("x".repeat(60), "y".repeat(60))
+  tab = open_tab("/")
+  paste(tab, ["Supplier,Amount", "Acme,", "Bolt,{xs}", "Cole,{ys}y", "Dale,5", "Eve,1,200"])
+  expect tab.texts(css(".left-out tbody tr")) == [
+    "1 Amount Unreadable",
+    "2 (empty) Unreadable",
+    "3 {xs} Unreadable",
+    "4 {ys}… Unreadable",
+    "6 Eve | 1 | 200 Unreadable",
+  ]
 }
 
 test "a title's number is listed with the reason that it wasn't read" {
@@ -69,4 +82,42 @@ test "each value goes and comes back by itself, in every spelling, and the figur
   tab.click("Leave out 49.00")
   expect tally(tab) == "Tested 5, Zeros 1, Unreadable 2, Set aside 2"
   expect tab.is_checked("Leave out 4.90") and not tab.is_checked("Leave out 49.00")
+}
+
+// Of 5.00 there are `fives`, each with its own supplier. `pairs` other amounts come twice each.
+fn paged_ledger(fives: Size, pairs: Size, unreadable: Size) -> List<Text> {
+  [Text("Supplier,Amount,Memo")]
+    + List.filled_by(fives, i => "Supplier {i},5,Goods")
+    + List.filled_by(pairs * 2, i => "Acme,{20 + i / 2},Goods")
+    + List.filled(unreadable, "Acme,n/a,Goods")
+}
+
+test "the lists have six rows to a page and a finding's tables ten, with buttons only for more" {
+  // The second fills each table's page exactly, since 5.00 repeats too and Amount is unreadable.
+  (lines, next_pages) = each(
+    (paged_ledger(fives: 11, pairs: 7, unreadable: 7), 1),
+    (paged_ledger(fives: 10, pairs: 5, unreadable: 5), 0),
+  )
+  tab = open_tab("/")
+  paste(tab, lines)
+  tab.click("Show the rows of 5.00")
+  for (table, rows) in [(".repeats", 6), (".left-out", 6), (".listed", 10), (".shares", 10)] {
+    next = css("{table} button[aria-label='Next page']")
+    expect tab.count(css("{table} tbody tr")) == rows and tab.count(next) == next_pages
+    if next_pages > 0 { expect tab.is_enabled(next) }
+  }
+}
+
+test "each list can be sorted, and keeps its order while an edit leaves it empty" {
+  repeated = "\n7\n7\n7\n9\n9\nx\n0"
+  tab = open_tab("/")
+  paste(tab, ["100\n200\n300{repeated}"])
+  tab.click(css(".repeats th button", text: "Times"))
+  tab.click(css(".left-out th button", text: "Entry"))
+  sorted = ("9.00|2|Show||7.00|3|Show|", "10|0|Zero|9|x|Unreadable")
+  expect (cells(tab, ".repeats"), cells(tab, ".left-out")) == sorted
+  change(tab, repeated, "")
+  expect tab.count(css(".repeats table, .left-out table")) == 0
+  change(tab, "300", "300{repeated}")
+  expect (cells(tab, ".repeats"), cells(tab, ".left-out")) == sorted
 }

@@ -58,6 +58,15 @@ test "a limit leaves a crowd just under it, and no repeated value" {
   expect spikes(tab).contains("that begin with 99,")
 }
 
+test "the highest limit leaves a spike in a list that's still close to the law" {
+  tab = open_tab("/")
+  tab.type("Size of the limit", "$5,000 needs a signature")
+  expect outcomes(tab) == ["Try it to find out", "Try it to find out", "Alone, it leaves a spike"]
+  expect headline(tab, "disturb") == "Close to Benford's law"
+  expect tab.texts(css("#disturb .spike strong"))
+    == ["141 begin with 4, where about 97 would be expected."]
+}
+
 test "the limit's label turns with the currency" {
   tab = open_tab("/")
   tab.click("Approval limit")

@@ -133,10 +133,28 @@ test "the names follow the choice of Names" {
   expect shown(tab) == "Rows of 8,250.00: 3 rows, 1 credit and a net total of 8,250.00."
 }
 
+test "a value's rows close when another mark changes its size, and open again at the new one" {
+  tab = open_with(["Supplier;Amount", "Acme;1.200", "Bolt;(1.200)", "Acme;1.200", "Cole;3.400"])
+  expect tab.value("Written as") == "point"
+  tab.click("Show the rows of 1.20")
+  expect shown(tab) == "Rows of 1.20: 3 rows, 1 credit and a net total of 1.20."
+  tab.type("Written as", "1.234,56")
+  expect shown(tab) == ""
+  tab.click("Show the rows of 1,200.00")
+  expect shown(tab) == "Rows of 1,200.00: 3 rows, 1 credit and a net total of 1,200.00."
+  expect shares(tab) == ["Acme 2 2,400.00", "Bolt 1 -1,200.00"]
+}
+
 test "a name is spelled as in its first row, tested or not, but never as its heading" {
   tab = open_with(["Customer,Amount", "bolt ,VOID", "CUSTOMER,5", "Bolt,5"])
   tab.click("Show the rows of 5.00")
   expect shares(tab) == ["CUSTOMER 1 5.00", "bolt 1 5.00"]
+}
+
+test "headings that are repeated aren't a name's first spelling either" {
+  tab = open_with(["Supplier,Amount", "Acme,5", "Supplier,Amount", "supplier,5"])
+  tab.click("Show the rows of 5.00")
+  expect shares(tab) == ["Acme 1 5.00", "supplier 1 5.00"]
 }
 
 test "both tables follow when rows go from under their last pages, or another column is tested" {

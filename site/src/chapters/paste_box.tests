@@ -258,3 +258,13 @@ test "a ledger that's corrected or sorted keeps her choices, whether it's pasted
     expect tab.value("Column") == "1" and headline(tab, "audit") == "Close to Benford's law"
   }
 }
+
+test "a list that shares only its long headings keeps her choices if it's pasted, but not if it's opened" {
+  (is_pasted, column, tested) = each((true, "1", "7.00"), (false, "2", "8.00"))
+  next = "Supplier,Net,Gross\nBolt,7,8"
+  tab = open_tab("/")
+  paste(tab, ["Supplier,Net,Gross", "Acme,5,6"])
+  tab.type("Column", "Net")
+  if is_pasted { paste_over(tab, next) } else { drop_file(tab, next) }
+  expect tab.value("Column") == column and tab.texts(css(".preview .written")) == [tested]
+}

@@ -516,6 +516,10 @@ test "a tax or a balance is passed over just when another column holds money" {
     == if heading.is_passed_over and neighbor.holds_money { other_column } else { own_column }
 }
 
+test "whole amounts under Net can lose to a column that few rows fill, as README.md says" {
+  expect summary("Supplier;Net;Discount\nAnn;100\nBo;250;1.50\nCy;70") == "1.50 ?@1 ?@2 ?@4"
+}
+
 test "columns are named by their headings, if they have them" {
   expect split("Report\nWho\t\tNet\nAnn\tx\t5", :tabs).names() == ["Who", "Column 2", "Net"]
   expect split("Ann\t5\nBo\t6", :tabs).names() == ["Column 1", "Column 2"]
