@@ -4,9 +4,11 @@ import ../rules/comparison
 import ../rules/edits
 import ../rules/findings
 import ../rules/grid { Layout }
+import ../rules/layout_guess
 import ../rules/ledger
 import ../rules/names { Names }
 import ../rules/notation { DecimalMark }
+import ../rules/pasted_text
 import ../rules/repeats
 import ../rules/selection
 import ../rules/wording
@@ -29,8 +31,8 @@ var chosen = Choices {}
 // All that the reader has put in, which is what Undo has to bring back.
 pub data Work { text: Text, choices: Choices = Choices {} }
 
-live tidy_text = grid.tidy(@text)
-pub live layout = @chosen.layout else grid.likely_layout(@tidy_text)
+live tidy_text = pasted_text.tidy(@text)
+pub live layout = @chosen.layout else layout_guess.likely_layout(@tidy_text)
 pub live cells = grid.split(@tidy_text, @layout)
 pub live column_names = @cells.names()
 pub live long_rows = @cells.long_rows()

@@ -1,11 +1,11 @@
 // Tells a change to a list from a new list that has taken its place.
-import ./grid
+import ./pasted_text
 
 // It's the same list if its start and its end, taken together, keep most of the shorter text, or
 // if the two share most of their lines.
 pub fn is_same_list(before: Str, after: Str) -> Bool {
   // A text box changes a file's line endings at the first edit.
-  (earlier, later) = (grid.tidy(before), grid.tidy(after))
+  (earlier, later) = (pasted_text.tidy(before), pasted_text.tidy(after))
   if earlier.is_blank() or later.is_blank() { return false }
   kept = earlier.bytes.common_prefix(later).size + earlier.bytes.common_suffix(later).size
   kept * 2 > min(earlier.size, later.size) or share_most_lines(before, after)
@@ -14,7 +14,7 @@ pub fn is_same_list(before: Str, after: Str) -> Bool {
 // Whether over half of the shorter list's lines are in the other too, in any order. Of two that are
 // as long, either may be called the shorter.
 pub fn share_most_lines(before: Str, after: Str) -> Bool {
-  (earlier, later) = (grid.tidy(before), grid.tidy(after))
+  (earlier, later) = (pasted_text.tidy(before), pasted_text.tidy(after))
   (one, other) = (filled_lines(earlier), filled_lines(later))
   (one.size <= other.size and are_mostly_in(one, other))
     or (other.size <= one.size and are_mostly_in(other, one))

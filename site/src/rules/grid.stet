@@ -17,132 +17,6 @@ pub type Grid { pub readonly rows: List<Row>, shape: Shape }
 
 pub fn Grid.width(self) -> Size { @shape.width }
 
-spec fn is_digit_code(code: Int) -> Bool { '0' <= code <= '9' }
-
-spec fn digit_codes(text: Str) -> [Int] { utf8_chars(text).filter(is_digit_code) }
-
-// Gives the text plain line endings. Amounts that were typed along one line each get their own.
-pub fn tidy(text: Str) -> Text {
-  // No digit is lost, added or moved.
-  claim digit_codes(result) == digit_codes(text)
-
-  plain = break_at(break_at(text, "\r\n"), "\r")
-  if plain.trim().has('\n') { return plain }
-  break_at(break_at(break_at(plain, ", "), ";"), "\t")
-}
-
-fn break_at(text: Str, gap: Str) -> Text {
-  proved require digit_codes(gap).is_empty()
-  claim digit_codes(result) == digit_codes(text)
-
-  proof utf8_chars_replaced(text, gap, "\n", is_digit_code)
-  text.replace(gap, "\n")
-}
-
-// A CSV file's headings decide its layout, since its memos may hold any separators and line breaks.
-// Other text goes by what most of its lines have.
-pub fn likely_layout(text: Str) -> Layout {
-  lines = text.lines()
-  filled = lines.filter(line => not line.is_blank())
-  sample = filled.first_items(sample_size)
-  commonest = layout_of_rows(filled)
-  (by_headings, headings) = csv_layout(text, commonest) else return commonest
-  if by_headings == commonest or lines[headings.line - 1..].any(line => line.has('"')) {
-    return by_headings
-  }
-
-  // With nothing quoted, another layout can pass for CSV by chance, as a list of 12,50 and 7,25
-  // does under "Betrag, EUR".
-  is_doubtful = lines[headings.line - 1].contains(", ")
-    or lines[..headings.line].any(line => commonest.suits(line))
-  reads_better = by_headings.finds_amount(sample) and not commonest.finds_amount(sample)
-  if is_doubtful and not reads_better { commonest } else { by_headings }
-}
-
-// If the text is well-formed by both separators, the earlier headings win.
-fn csv_layout(text: Str, commonest: Layout) -> (Layout, Row)? {
-  var found = List<(Layout, Row)>()
-  for layout in [Layout.commas, :semicolons] {
-    headings = well_formed.headings_of(text, layout.separator) else continue
-
-    // A flaw further down would lead to the commonest layout anyway.
-    if layout == commonest or well_formed.width_of(text, layout.separator) is not none {
-      found.push((layout, headings))
-    }
-  }
-
-  found.min_by(((_, headings)) => headings.line)
-}
-
-fn Layout.suits(self, line: Str) -> Bool {
-  if @separator is some(between) { line.has(between) } else { may_be_amount(line) }
-}
-
-fn Layout.finds_amount(self, lines: [Str]) -> Bool {
-  rows.split(lines, @separator).any(row => row.cells.any(cell => may_be_amount(cell)))
-}
-
-// What most lines have, unless titles or rows of a single cell would outvote the headings.
-fn layout_of_rows(lines: [Str]) -> Layout {
-  sample = lines.first_items(sample_size)
-  for layout in [Layout.tabs, :semicolons, :commas] {
-    if layout.wins_without_titles(sample) { return layout }
-  }
-
-  commonest = commonest_layout(sample)
-  if commonest != :list { return commonest }
-  [Layout.tabs, :semicolons].first_where(layout => layout.has_short_rows(lines)) else :list
-}
-
-// Whether it finds headings that name money, and is the commonest layout from there down.
-fn Layout.wins_without_titles(self, lines: [Str]) -> Bool {
-  found = rows.split(lines, @separator)
-  at = shape.find_money_headings(found) else return false
-  commonest_layout(lines[found[at].line - 1..]) == self
-}
-
-// Whether headings of several cells stand over a row of just one, and a longer row with an amount.
-fn Layout.has_short_rows(self, lines: [Str]) -> Bool {
-  sample = rows.split(lines.first_items(sample_size), @separator)
-  at = shape.find_headings(sample) else return false
-  sample[at].cells.size > 1
-    and sample[at + 1..].any(row => row.cells.size == 1)
-    and @finds_amount(lines[sample[at].last_line..].filter(line => @suits(line)))
-}
-
-fn commonest_layout(lines: [Str]) -> Layout {
-  if most_have(lines, '\t') { return :tabs }
-  if most_have(lines, ';') { return :semicolons }
-  if not most_have(lines, ',') { return :list }
-
-  // A comma between two digits may be part of an amount, and splitting "XOF 1,200" there would give
-  // it the wrong first digit. So only a heading such as "id,total" makes those into columns.
-  has_heading = lines[..(lines.find_where(may_be_amount) else lines.size)].any(may_be_headings)
-  if has_heading or lines.count(has_loose_comma) * 2 > lines.size { :commas } else { :list }
-}
-
-fn may_be_amount(line: Str) -> Bool {
-  is_number(line) or (line.has(',') and not has_loose_comma(line))
-}
-
-fn may_be_headings(line: Str) -> Bool {
-  line.has(',') and not line.contains(", ") and not line.split(',').list().any(is_number)
-}
-
-fn has_loose_comma(line: Str) -> Bool {
-  has_dash = notation.has_dash_for_decimals(line)
-  line.size.any_below(
-    at => line[at] == ','
-      and not (is_digit_at(line, at - 1) and (has_dash or is_digit_at(line, at + 1)))
-  )
-}
-
-fn is_digit_at(line: Str, at: Int) -> Bool { line.get(at)?.is_digit() else false }
-
-fn most_have(lines: [Str], byte: u8) -> Bool {
-  lines.count(line => line.has(byte)) * 2 > lines.size
-}
-
 pub fn split(text: Str, layout: Layout) -> Grid {
   // No number vanishes unannounced. A line with a digit in it begins a row, or else it's part of a
   // long row, which the page points out.

@@ -1,47 +1,8 @@
 import csv
 import ./amount { Amount }
+import ./layout_guess { likely_layout }
 import ./reading { amount_of }
-
-// Reads a paste as the page does when the reader makes no choices of her own.
-fn summary(pasted: Str) -> Text {
-  text = tidy(pasted)
-  grid = split(text, likely_layout(text))
-  entries = grid.entries(grid.likely_column())
-  tally = ledger.tally(entries, ledger.likely_mark(entries))
-  parts = tally.amounts.map(amount => amount.written())
-    + tally.zeros.map(entry => "zero@{entry.line}")
-    + tally.unreadable.map(entry => "?@{entry.line}")
-  parts.join(" ")
-}
-
-test "a list keeps its line numbers, whatever ends its lines" {
-  ending = each("\n", "\r\n", "\r")
-  expect summary("Amount\n1,200.50\n\n0.00\n \u{a0}\nn/a\n(7)\n".replace("\n", ending))
-    == "1,200.50 7.00 zero@4 ?@1 ?@6"
-}
-
-test "commas inside amounts aren't taken for columns" {
-  expect summary("1,200\n3,400,000\n56") == "1,200.00 3,400,000.00 56.00"
-  expect summary("Betrag, EUR\n1.200,50\n12,5\n1.200") == "1,200.50 12.50 1,200.00 ?@1"
-  expect summary("\"1,200\"\n\"3,400.10\"") == "1,200.00 3,400.10"
-  expect summary("1,200, 45.50; 7") == "1,200.00 45.50 7.00"
-}
-
-test "an amount with an unknown currency is unreadable, and isn't split at its comma" {
-  expect summary("XOF 1,200.50\nXOF 3,400.00") == "?@1 ?@2"
-  expect summary("Ann,200.50\nBo,400.00") == "200.50 400.00"
-}
-
-test "whole amounts may have a dash for their decimals" {
-  expect summary("Fr. 1'200.–\n50.-\n12.50.-\n50¢\n$ -") == "1,200.00 50.00 ?@3 ?@4 ?@5"
-  expect summary("Wer;Betrag\nAnn;50,-\nBo;1.200,-") == "50.00 1,200.00 ?@1"
-}
-
-test "a comma before such a dash doesn't make columns, but one before a minus sign does" {
-  expect summary("50,-\n1.200,-\n7,25") == "50.00 1,200.00 7.25"
-  expect summary("1001,-50.00\n1002,-$7.25") == "50.00 7.25"
-  expect summary("7,100.50,-\n8,250,-") == "100.50 250.00"
-}
+import ./samples { summary }
 
 test "the amounts are found among a spreadsheet's columns" {
   expect summary("1001\t12.50\t3\n1002\t\t4\n1003\t9.00\t5") == "12.50 9.00 ?@2"
@@ -93,11 +54,6 @@ test "a separator that ends most rows is no sign of a split, and a tab never is"
   expect summary("Who\tAmount\nAnn\t5\nBo\t6\t\t") == "5.00 6.00 ?@1"
 }
 
-test "a list stays a list if only its title, or only one of its lines, has a separator" {
-  text = each("Purchases|Q4\n5\n6\n7", "Purchases|Q4\n5\n6\n7\nRun by|Ann", "Amount\n5\n6|7\n8")
-  expect likely_layout(text.replace("|", each("\t", ";"))) == :list
-}
-
 test "a report's title isn't taken for its headings" {
   expect summary("Purchases, Q4\nDate,Who,Amount\n1/2/26,Ann,5.00\n1/2/26,Bo,6.00")
     == "5.00 6.00 ?@1 ?@2"
@@ -111,11 +67,6 @@ test "headings are found anywhere in the first 20 rows" {
   amounts = if titles < 20 { "5.00 6.00" } else { "105.00 111.00" }
   unreadable = List.filled_by(titles + 1, i => "?@{i + 1}").join(" ")
   expect summary(text) == "{amounts} {unreadable}"
-}
-
-test "headings make columns even under a title, or with a year in one of them" {
-  expect summary("Sales\nid,total\n1,250.00\n2,300.00\n3,45.00") == "250.00 300.00 45.00 ?@1 ?@2"
-  expect summary("id,total 2026\n1,250.00\n2,300.00\n3,45.00") == "250.00 300.00 45.00 ?@1"
 }
 
 test "headings may be padded with spaces, but can't come after an amount" {
@@ -206,31 +157,6 @@ test "a quoted comma doesn't lose its row's amount" {
     == "10.00 20.00 50.00 ?@1"
 }
 
-test "a CSV file's memos don't decide its layout" {
-  memo = each("\"Pays\n1041\n1042\n1043\"", "Pays;1041", "Pays\t1041")
-  expect summary("Amount,Memo\n10.00,{memo}\n20.00,{memo}") == "10.00 20.00 ?@1"
-}
-
-test "CSV is known beneath many titles, or with another separator in its headings" {
-  text = each(
-    "Report\n".repeat(19) + "Amount,Memo\n10.00,Goods",
-    "Amount,Memo; notes\n10.00,Nuts; bolts",
-    "Amount,\"Memo; notes\"\n10.00,\"Pays;1041;1042\"",
-    "Amount, Memo\n10.00, Nuts; bolts\n20.00, Pins; nails",
-  )
-  expect likely_layout(text) == :commas
-}
-
-test "another layout isn't taken for CSV because its commas happen to line up" {
-  expect summary("Nr;Betrag, EUR\n1;12,50\n2;7,25") == "12.50 7.25 ?@1"
-  expect summary("Purchases, Q4\nAnn;12,50\nBo;7,25") == "12.50 7.25 ?@1"
-  expect summary("Who\tAmount\nHill, A\t10\nBo\t1,200.50") == "10.00 1,200.50 ?@1"
-  expect summary("Hill, A\t10\nLee, B\t20") == "10.00 20.00"
-  expect summary("(1,200)\n3,400") == "1,200.00 3,400.00"
-  expect summary("Who;Amount,XOF\nAnn;XOF 1,200") == "?@1 ?@2"
-  expect likely_layout("Who\tAmount\nHill, A\tn/a\nLee, B\tn/a") == :tabs
-}
-
 test "a spreadsheet's blank rows aren't entries" {
   expect summary("Who,Amount\n,\nAnn,5\n\"\",\"\"\n \u{a0},\nBo,") == "5.00 ?@1 ?@6"
 }
@@ -243,31 +169,12 @@ test "a row with too many cells is unreadable, even if they're all digits" {
   expect summary("Boxes,Amount\n1,5\n2,300,400") == "5.00 ?@1 ?@3"
 }
 
-test "a row that's copied by itself is a list" {
-  expect summary("12\t0\t7.5") == "12.00 7.50 zero@2"
-}
-
 test "a point is the decimal mark unless a comma reads more, or other amounts are whole" {
   expect summary("kr. 850\nkr. 1.200") == "850.00 1,200.00"
   expect summary("0\n1.200") == "1.20 zero@1"
   expect summary("850\n1.200\n3,400") == "850.00 1.20 3,400.00"
   expect summary("1.200\n3.400") == "1.20 3.40"
   expect summary("1.200\n3,4\n5,6\n7.8") == "1,200.00 3.40 5.60 ?@4"
-}
-
-test "a list stays a list, however many of its amounts have dashes" (drawn: List<(u16, Bool)>) {
-  (symbol, other) = each((".", ","), (",", "."))
-  (dash, surround) = (each("-", "–", "--", "–––"), each("#", "€ #", "# kr", "(#)", `"#"`))
-  var lines = List<Text>(), expected = List<Text>()
-  for (units, is_whole) in drawn {
-    whole = (Int(units) + 1).with_commas()
-    decimals = if is_whole { dash } else { "25" }
-    lines.push(surround.replace("#", "{whole.replace(",", other)}{symbol}{decimals}"))
-    expected.push(if is_whole { "{whole}.00" } else { "{whole}.25" })
-  }
-
-  expect likely_layout(lines.join("\n")) == :list
-  expect summary(lines.join("\n")) == expected.join(" ")
 }
 
 table Payee | cell: Str {

@@ -1,6 +1,9 @@
-// Lists of amounts for the other tests.
+// Lists of amounts for the other tests, and a way to read one as the page does.
 import ./amount { Amount }
+import ./grid
+import ./layout_guess
 import ./ledger { Entry, Posting }
+import ./pasted_text
 import ./reading
 
 pub fn amount(text: Str) -> Amount { reading.amount_of(text) else panic("{text} isn't an amount") }
@@ -68,4 +71,17 @@ pub fn with_counts(counts: [Int]) -> List<Amount> {
   }
 
   amounts
+}
+
+// Reads a paste as the page does when the reader makes no choices of her own. It gives the amounts,
+// and then the lines of the zeros and of what's unreadable.
+pub fn summary(pasted: Str) -> Text {
+  text = pasted_text.tidy(pasted)
+  cells = grid.split(text, layout_guess.likely_layout(text))
+  entries = cells.entries(cells.likely_column())
+  tally = ledger.tally(entries, ledger.likely_mark(entries))
+  parts = tally.amounts.map(it => it.written())
+    + tally.zeros.map(entry => "zero@{entry.line}")
+    + tally.unreadable.map(entry => "?@{entry.line}")
+  parts.join(" ")
 }

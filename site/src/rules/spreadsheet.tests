@@ -1,5 +1,6 @@
 import csv
 import ./grid { Layout }
+import ./pasted_text
 
 // Copies every row that has an amount.
 fn copied(text: Str, layout: Layout, column: Size) -> Text {
@@ -43,7 +44,7 @@ test "a reader gets back each row's own line and cells" (memos: List<(Memo, Memo
     line += cells.join("").bytes.count(byte => byte == '\n') + 1
   }
 
-  text = copied(grid.tidy(writer.take_text() + ",,\n"), :commas, 1)
+  text = copied(pasted_text.tidy(writer.take_text() + ",,\n"), :commas, 1)
   var reader = csv.reader(text, '\t'), read_back = List<List<Text>>()
   while reader.next() { read_back.push(reader.row) }
   expect read_back == expected
