@@ -83,7 +83,7 @@ fn copy_note() {
   source = working_paper.Source {
     layout: pasted.layout,
     mark: pasted.mark,
-    column_names: pasted.column_names,
+    short_headings: pasted.short_headings,
     column: pasted.column,
     names_column: pasted.names_column,
     long_rows: pasted.long_rows,

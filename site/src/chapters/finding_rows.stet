@@ -91,9 +91,9 @@ Listed is fields.Fields
 view Rows(title: Str, rows: [Posting]) {
   var query = data_table.Query { page_size: rows_to_a_page }
   live listed = rows.map(posting => Listed { index: posting.row })
-  live names = pasted.cells.whole_names()
+  live headings = pasted.cells.whole_headings()
   live columns = [column("line", "Line", has_data: false)]
-    + List.filled_by(@names.size, at => column("{at}", @names[at], has_data: false))
+    + List.filled_by(@headings.size, at => column("{at}", @headings[at], has_data: false))
   live table =
     data_table.table(@listed, row => "{row.index}", @columns, @query, on.query: @query = value)
 

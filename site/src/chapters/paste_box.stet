@@ -108,12 +108,12 @@ view ReadingChoices() {
         for layout in Layout.all { <option value={layout.name}>{layout.label}</option> }
       </select>
     </label>
-    if pasted.column_names.size > 1 {
+    if pasted.short_headings.size > 1 {
       <label>
         "Column"
         <select value={pasted.column} on.change={pasted.choose_column(value)}>
-          for index, name in pasted.column_names key index {
-            <option value="{index}">{name}</option>
+          for index, heading in pasted.short_headings key index {
+            <option value="{index}">{heading}</option>
           }
         </select>
       </label>
@@ -121,8 +121,8 @@ view ReadingChoices() {
         "Names"
         <select value={pasted.names_column} on.change={pasted.choose_names(value)}>
           <option value="">"None"</option>
-          for index, name in pasted.column_names key index {
-            if index != pasted.column { <option value="{index}">{name}</option> }
+          for index, heading in pasted.short_headings key index {
+            if index != pasted.column { <option value="{index}">{heading}</option> }
           }
         </select>
       </label>

@@ -34,7 +34,7 @@ pub data Work { text: Text, choices: Choices = Choices {} }
 live tidy_text = pasted_text.tidy(@text)
 pub live layout = @chosen.layout else layout_guess.likely_layout(@tidy_text)
 pub live cells = grid.split(@tidy_text, @layout)
-pub live column_names = @cells.names()
+pub live short_headings = @cells.short_headings()
 pub live long_rows = @cells.long_rows()
 
 pub live column: Size = if @chosen.column is some(index) and index < @cells.width() {

@@ -1,9 +1,9 @@
 // Pasted text as rows and columns, whether it's a plain list, part of a spreadsheet or a CSV file.
-import unicode
+import ./headings { means_money, means_party, means_tax_or_balance }
 import ./ledger { Entry }
 import ./notation { is_number }
 import ./rows { Row }
-import ./shape { Shape, names_money, sample_size }
+import ./shape { Shape, sample_size }
 import ./well_formed
 
 pub table Layout | label: Str               | separator: Ascii? {
@@ -81,7 +81,7 @@ fn unquoted(cell: Str) -> Str { cell.strip_prefix("\"")?.strip_suffix("\"") else
 fn Grid.heading(self, column: Size) -> Str { @shape.headings.get(column)?.trim() else "" }
 
 // The columns' headings, or their numbers if they have none.
-pub fn Grid.whole_names(self) -> List<Text> {
+pub fn Grid.whole_headings(self) -> List<Text> {
   List.filled_by(@width(), column => {
     heading = @heading(column)
     if heading.is_empty() { "Column {column + 1}" } else { heading }
@@ -89,30 +89,31 @@ pub fn Grid.whole_names(self) -> List<Text> {
 }
 
 // The same, short enough to choose from.
-pub fn Grid.names(self) -> List<Text> { @whole_names().map(name => name.first_chars(40)) }
+pub fn Grid.short_headings(self) -> List<Text> { @whole_headings().map(it => it.first_chars(40)) }
 
 // Invoice numbers read as amounts too, so this goes first by a column's heading, and then by how
 // many of its numbers have a decimal mark, a sign or a currency.
 pub fn Grid.likely_column(self) -> Size {
   scores = List.filled_by(@width(), column => @score(column))
-  names = @names()
-  best = @candidates()
-    .max_by(column => (scores[column].1 > 0 and names_money(names[column]), scores[column], column))
+  short_headings = @short_headings()
+  best = @candidates().max_by(
+    column => (scores[column].1 > 0 and means_money(short_headings[column]), scores[column], column)
+  )
   best else 0
 }
 
 // A tax or a balance is a candidate only if no other kind of column holds money.
 fn Grid.candidates(self) -> List<Size> {
   columns: List<Size> = List.filled_by(@width(), column => column)
-  others = columns.filter(column => not names_tax_or_balance(@heading(column)))
+  others = columns.filter(column => not means_tax_or_balance(@heading(column)))
   if others.size == columns.size { return columns }
   with_money = others.filter(column => @holds_money(column))
   if with_money.is_empty() { columns } else { with_money }
 }
 
 fn Grid.holds_money(self, column: Size) -> Bool {
-  is_named = names_money(@heading(column))
-  @numbers_in(column).any(number => is_named or notation.is_written_as_money(number))
+  is_headed = means_money(@heading(column))
+  @numbers_in(column).any(number => is_headed or notation.is_written_as_money(number))
 }
 
 fn Grid.numbers_in(self, column: Size) -> List<Text> {
@@ -124,30 +125,13 @@ fn Grid.score(self, column: Size) -> (Int, Int) {
   (numbers.count(cell => not cell.bytes.all(byte => byte.is_digit())), numbers.size)
 }
 
-fn names_tax_or_balance(heading: Str) -> Bool {
-  words = words_of(heading)
-  words is ["vat" | "tax", ..] or words.has("balance")
-}
-
 // Guesses which column says whose the amounts are.
 pub fn Grid.likely_names_column(self, tested: Size) -> Size? {
   claim if result is some(column) { column != tested and column < @width() }
 
   for column in 0..@width() {
-    if column != tested and names_party(@heading(column)) { return column }
+    if column != tested and means_party(@heading(column)) { return column }
   }
 
   none
-}
-
-fn names_party(heading: Str) -> Bool {
-  words_of(heading).any(word => word is "supplier" | "vendor" | "payee" | "customer")
-}
-
-// A word is a run of letters.
-fn words_of(heading: Str) -> List<Text> {
-  unicode
-    .split_where(heading, it => not unicode.is_letter(it))
-    .filter(it => not it.is_empty())
-    .map(it => it.lower_ascii())
 }

@@ -1,5 +1,6 @@
 // Guesses whether a paste is a plain list or has columns, and what separates them.
 import ./grid { Layout }
+import ./headings
 import ./notation { is_number }
 import ./pasted_text
 import ./rows
@@ -9,8 +10,8 @@ import ./well_formed
 // The first of these that applies gives the layout:
 // 1. The text is well-formed CSV, and not just by chance. Its memos may hold any separators and
 //    line breaks, so what its lines have counts for nothing.
-// 2. Headings name money, and most lines from there down have their separator. Titles can't outvote
-//    those.
+// 2. There are headings for money, and most lines from there down have their separator. The titles
+//    above them get no vote.
 // 3. Most lines have tabs, or else semicolons, or else commas that don't look like an amount's.
 // 4. Headings have tabs or semicolons, though most rows stop at their first cell.
 // 5. It's a plain list.
@@ -31,11 +32,11 @@ data Csv { layout: Layout, headings_line: Int }
 fn find_csv(text: Str, fallback: Layout) -> Csv? {
   var found = List<Csv>()
   for layout in [Layout.commas, :semicolons] {
-    headings = well_formed.headings_of(text, layout.separator) else continue
+    heading_row = well_formed.headings_of(text, layout.separator) else continue
 
     // The fallback needs only its first rows to be well-formed, which saves reading the rest.
     if layout == fallback or well_formed.width_of(text, layout.separator) is not none {
-      found.push(Csv { layout, headings_line: headings.line })
+      found.push(Csv { layout, headings_line: heading_row.line })
     }
   }
 
@@ -54,9 +55,9 @@ fn Csv.is_by_chance(self, lines: [Str], sample: [Str], other: Layout) -> Bool {
 
 fn below_titles(sample: [Str]) -> Layout? {
   [Layout.tabs, :semicolons, :commas].first_where(layout => {
-    found = rows.split(sample, layout.separator)
-    at = shape.find_money_headings(found) else return false
-    of_most_lines(sample[found[at].line - 1..]) == layout
+    split = rows.split(sample, layout.separator)
+    found = headings.find(split) else return false
+    found.is_for_money and of_most_lines(sample[split[found.index].line - 1..]) == layout
   })
 }
 
@@ -75,7 +76,7 @@ fn of_most_lines(lines: [Str]) -> Layout? {
 fn over_short_rows(lines: [Str]) -> Layout? {
   [Layout.tabs, :semicolons].first_where(layout => {
     sample = rows.split(lines.first_items(sample_size), layout.separator)
-    at = shape.find_headings(sample) else return false
+    at = headings.find(sample)?.index else return false
     sample[at].cells.size > 1
       and sample[at + 1..].any(row => row.cells.size == 1)
       and finds_amount(layout, lines[sample[at].last_line..].filter(line => suits(layout, line)))

@@ -4,7 +4,7 @@ import ./ledger { Posting }
 import ./rows { Row }
 
 pub fn write(cells: Grid, listed: [Posting]) -> Text {
-  headings = line_of("Line", cells.whole_names())
+  headings = line_of("Line", cells.whole_headings())
   lines = listed.map(posting => row_line(cells.rows[posting.row], cells.width()))
   ([headings] + lines).join("\n")
 }

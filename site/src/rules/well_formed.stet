@@ -1,8 +1,8 @@
 // Recognizes well-formed CSV that has headings, and as many cells in every later row. A program
 // wrote it, so its quotes and its separator can be trusted.
 import csv
+import ./headings
 import ./rows { Row }
-import ./shape
 
 // Returns the headings, if the first rows of the text are such CSV.
 pub fn headings_of(text: Str, separator: Ascii?) -> Row? {
@@ -24,24 +24,24 @@ fn reader_for(text: Str, separator: Ascii?) -> csv.Reader? {
 fn read_top(edit reader: csv.Reader) -> Row? {
   // Headings need a row beneath them, so this reads one more than they're looked for in.
   var top = List<Row>()
-  while top.size <= shape.top_size and next_filled(edit reader) {
+  while top.size <= headings.top_size and next_filled(edit reader) {
     line_breaks = reader.row.sum(cell => cell.bytes.count(byte => byte == '\n'))
     top.push(Row { line: reader.line, last_line: reader.line + line_breaks, cells: reader.row })
   }
 
-  at = try shape.find_headings(top)
+  at = (try headings.find(top)).index
   (width, later) = (top[at].cells.size, top[at + 1..])
   if width < 2 or later.is_empty() or later.any(row => row.cells.size != width) { return none }
   top[at]
 }
 
 fn read_all(edit reader: csv.Reader) -> Size? {
-  headings = try read_top(edit reader)
+  width = (try read_top(edit reader)).cells.size
   while next_filled(edit reader) {
-    if reader.row.size != headings.cells.size { return none }
+    if reader.row.size != width { return none }
   }
 
-  headings.cells.size
+  width
 }
 
 // Moves to the next row that isn't blank, and returns false if there's none.

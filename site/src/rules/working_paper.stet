@@ -14,7 +14,7 @@ import ./wording
 pub data Source {
   layout: Layout,
   mark: DecimalMark,
-  column_names: List<Text>,
+  short_headings: List<Text>,
   column: Size,
   names_column: Size?,
   long_rows: List<Span>,
@@ -48,7 +48,7 @@ fn source_lines(source: Source) -> List<Text> {
     "Decimal mark: {source.mark.name}, as in {source.mark.example}",
   ]
 
-  if source.column_names.size > 1 { lines.push("Column: {source.place_of(source.column)}") }
+  if source.short_headings.size > 1 { lines.push("Column: {source.place_of(source.column)}") }
   if source.names_column is some(column) { lines.push("Names: {source.place_of(column)}") }
   if wording.long_rows_sentence(source.long_rows) is some(sentence) { lines.push(sentence) }
   lines
@@ -56,8 +56,8 @@ fn source_lines(source: Source) -> List<Text> {
 
 fn Source.place_of(self, column: Size) -> Text {
   // A quoted heading may run over several lines.
-  name = @column_names[column].replace("\n", " ")
-  "{name}, column {column + 1} of {@column_names.size}"
+  heading = @short_headings[column].replace("\n", " ")
+  "{heading}, column {column + 1} of {@short_headings.size}"
 }
 
 fn population(tally: Ledger, selected: Selection, compared: Comparison?) -> List<Text> {
