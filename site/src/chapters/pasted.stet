@@ -1,5 +1,6 @@
 // The reader's own amounts, and all that follows from them. They're never saved or sent.
 import ../rules/amount { Amount }
+import ../rules/column_guess
 import ../rules/comparison
 import ../rules/edits
 import ../rules/findings
@@ -40,13 +41,13 @@ pub live long_rows = @cells.long_rows()
 pub live column: Size = if @chosen.column is some(index) and index < @cells.width() {
   index
 } else {
-  @cells.likely_column()
+  column_guess.likely_column(@cells)
 }
 
 pub live names_column: Size? = match @chosen.names {
   :nameless => none
   :column(index) if index < @cells.width() and index != @column => index
-  else => @cells.likely_names_column(@column)
+  else => column_guess.likely_names_column(@cells, @column)
 }
 
 pub live owners = @names_column.map(index => Names(@cells.name_cells(index)))

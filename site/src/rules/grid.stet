@@ -1,9 +1,8 @@
 // Pasted text as rows and columns, whether it's a plain list, part of a spreadsheet or a CSV file.
-import ./headings { means_money, means_party, means_tax_or_balance }
 import ./ledger { Entry }
 import ./notation { is_number }
 import ./rows { Row }
-import ./shape { Shape, sample_size }
+import ./shape { Shape }
 import ./well_formed
 
 pub table Layout | label: Str               | separator: Ascii? {
@@ -68,7 +67,7 @@ pub fn Grid.long_rows(self) -> List<Span> {
 
 // A row that doesn't fit is given whole, and a title's number is marked, so that neither reads as
 // an amount.
-fn Grid.cell_in(self, row: Row, column: Size) -> Text {
+pub fn Grid.cell_in(self, row: Row, column: Size) -> Text {
   if not @shape.fits(row) { return row.cells.join(" | ") }
   cell = unquoted(row.cell(column).trim())
   is_title = row.line < @rows[@shape.title_count].line
@@ -78,7 +77,7 @@ fn Grid.cell_in(self, row: Row, column: Size) -> Text {
 // A CSV file with one column has no separators, but it still quotes an amount such as "1,200".
 fn unquoted(cell: Str) -> Str { cell.strip_prefix("\"")?.strip_suffix("\"") else cell }
 
-fn Grid.heading(self, column: Size) -> Str { @shape.headings.get(column)?.trim() else "" }
+pub fn Grid.heading(self, column: Size) -> Str { @shape.headings.get(column)?.trim() else "" }
 
 // The columns' headings, or their numbers if they have none.
 pub fn Grid.whole_headings(self) -> List<Text> {
@@ -90,48 +89,3 @@ pub fn Grid.whole_headings(self) -> List<Text> {
 
 // The same, short enough to choose from.
 pub fn Grid.short_headings(self) -> List<Text> { @whole_headings().map(it => it.first_chars(40)) }
-
-// Invoice numbers read as amounts too, so this goes first by a column's heading, and then by how
-// many of its numbers have a decimal mark, a sign or a currency.
-pub fn Grid.likely_column(self) -> Size {
-  scores = List.filled_by(@width(), column => @score(column))
-  short_headings = @short_headings()
-  best = @candidates().max_by(
-    column => (scores[column].1 > 0 and means_money(short_headings[column]), scores[column], column)
-  )
-  best else 0
-}
-
-// A tax or a balance is a candidate only if no other kind of column holds money.
-fn Grid.candidates(self) -> List<Size> {
-  columns: List<Size> = List.filled_by(@width(), column => column)
-  others = columns.filter(column => not means_tax_or_balance(@heading(column)))
-  if others.size == columns.size { return columns }
-  with_money = others.filter(column => @holds_money(column))
-  if with_money.is_empty() { columns } else { with_money }
-}
-
-fn Grid.holds_money(self, column: Size) -> Bool {
-  is_headed = means_money(@heading(column))
-  @numbers_in(column).any(number => is_headed or notation.is_written_as_money(number))
-}
-
-fn Grid.numbers_in(self, column: Size) -> List<Text> {
-  @rows.first_items(sample_size).map(row => @cell_in(row, column)).filter(cell => is_number(cell))
-}
-
-fn Grid.score(self, column: Size) -> (Int, Int) {
-  numbers = @numbers_in(column)
-  (numbers.count(cell => not cell.bytes.all(byte => byte.is_digit())), numbers.size)
-}
-
-// Guesses which column says whose the amounts are.
-pub fn Grid.likely_names_column(self, tested: Size) -> Size? {
-  claim if result is some(column) { column != tested and column < @width() }
-
-  for column in 0..@width() {
-    if column != tested and means_party(@heading(column)) { return column }
-  }
-
-  none
-}

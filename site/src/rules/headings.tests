@@ -1,3 +1,4 @@
+import ./column_guess { likely_column }
 import ./grid { split }
 import ./layout_guess { likely_layout }
 import ./samples { summary }
@@ -53,7 +54,7 @@ test "whatever titles a report has, its Amount column is read" (
   text = lines.join("\n").replace("|", separator)
   grid = split(text, likely_layout(text))
   expect grid.short_headings() == report.headings.split_text("|").map(heading => Text(heading))
-  entries = grid.entries(grid.likely_column())
+  entries = grid.entries(likely_column(grid))
   expect entries.last_items(20).map(entry => entry.text.trim_suffix(".25").to_int())
     == List.filled_by(20, i => some(100 + i))
 }

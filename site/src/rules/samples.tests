@@ -1,5 +1,6 @@
 // Lists of amounts for the other tests, and a way to read one as the page does.
 import ./amount { Amount }
+import ./column_guess
 import ./grid
 import ./layout_guess
 import ./ledger { Entry, Posting }
@@ -78,7 +79,7 @@ pub fn with_counts(counts: [Int]) -> List<Amount> {
 pub fn summary(pasted: Str) -> Text {
   text = pasted_text.tidy(pasted)
   cells = grid.split(text, layout_guess.likely_layout(text))
-  entries = cells.entries(cells.likely_column())
+  entries = cells.entries(column_guess.likely_column(cells))
   tally = ledger.tally(entries, ledger.likely_mark(entries))
   parts = tally.amounts.map(it => it.written())
     + tally.zeros.map(entry => "zero@{entry.line}")
