@@ -1,5 +1,6 @@
 import sim
 import ./reading { amount_of }
+import ./samples { summary }
 
 // Takes a text that's written with a decimal point.
 fn entry_with(mark: DecimalMark, text: Str) -> Entry {
@@ -90,4 +91,12 @@ test "the guess at the mark follows from how many entries there are of each kind
   }
 
   expect (likely_mark(entries) == :comma) == is_comma
+}
+
+test "a point is the decimal mark unless a comma reads more, or other amounts are whole" {
+  expect summary("kr. 850\nkr. 1.200") == "850.00 1,200.00"
+  expect summary("0\n1.200") == "1.20 zero@1"
+  expect summary("850\n1.200\n3,400") == "850.00 1.20 3,400.00"
+  expect summary("1.200\n3.400") == "1.20 3.40"
+  expect summary("1.200\n3,4\n5,6\n7.8") == "1,200.00 3.40 5.60 ?@4"
 }
