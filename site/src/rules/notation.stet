@@ -36,47 +36,56 @@ pub fn count_whole_digits(text: Str, mark: DecimalMark) -> Size? {
 
   claim if numerals.is_plain(text, mark) { result is not none }
 
-  start = try text.bytes.find_where(byte => byte.is_digit())
-  end = (try text.bytes.find_last_where(byte => byte.is_digit())) + 1
-  (before, number, after) = (text[..start], text[start..end], text[end..])
-  follows_mark = start > 0 and text[start - 1] == mark.symbol
-
-  // The point in "Rs.50" is the currency's, but the one in "Rs -.50" isn't, even where the comma is
-  // the decimal mark.
-  may_end_word = start > 1 and text[start - 2] is 'a'..='z' | 'A'..='Z'
-  is_leading = start > 0 and text[start - 1] is '.' | ',' and not may_end_word
-  if is_leading and not follows_mark { return none }
-  prove numerals.is_dashed(text) == numerals.begins_with_dash(after)
-  if cut_dash(after) is some((own_mark, rest)) {
-    if is_leading or not is_whole(number, own_mark) or not is_decoration(before, rest) {
-      return none
-    }
-
-    return text.bytes.count(byte => byte.is_digit())
+  parts = try parts_of(text)
+  if parts.has_leading_mark() or not is_decoration(parts.before, parts.after) {
+    return if parts.is_fraction(mark) { 0 } else { none }
   }
 
-  if not is_leading and is_decoration(before, after) { return count_in_number(number, mark) }
+  own_mark = parts.mark_before_dash else return count_in_number(parts.number, mark)
+  if is_whole(parts.number, own_mark) { text.bytes.count(byte => byte.is_digit()) } else { none }
+}
 
-  // What's left is an amount such as "$.50", which begins with its mark.
-  if follows_mark and is_decoration(text[..start - 1], after) and is_digits(number) {
-    0
-  } else {
-    none
+// A text that's cut before its first digit and after its last. A dash for the decimals is taken out
+// with its mark, so "(Fr. 1'200.-)" has "(Fr. ", "1'200", the point and ")".
+data Parts { before: Str, number: Str, mark_before_dash: DecimalMark?, after: Str }
+
+fn parts_of(text: Str) -> Parts? {
+  start = try text.bytes.find_where(byte => byte.is_digit())
+  end = (try text.bytes.find_last_where(byte => byte.is_digit())) + 1
+  (mark_before_dash, after) = cut_dash(text[end..])
+  Parts { before: text[..start], number: text[start..end], mark_before_dash, after }
+}
+
+// A point or a comma before the digits is the amount's own unless it ends a word. So the point in
+// "Rs.50" may be the currency's, but the one in "Rs -.50" isn't, whichever mark is chosen.
+fn Parts.has_leading_mark(self) -> Bool {
+  match @before.bytes {
+    [.., 'a'..='z' | 'A'..='Z', _] => false
+    [.., '.' | ','] => true
+    else => false
   }
 }
 
+// Whether it's an amount such as "$.50", which begins with the decimal mark.
+fn Parts.is_fraction(self, mark: DecimalMark) -> Bool {
+  @before.bytes.last() == some(mark.symbol)
+    and @mark_before_dash is none
+    and is_decoration(@before[..@before.size - 1], @after)
+    and is_digits(@number)
+}
+
 // A dash stands for the decimals in "50.-" and "50,-", which show their own mark, and so do several
-// in a row. Given what follows the digits, this returns that mark and what follows the dashes.
-fn cut_dash(after: Str) -> (DecimalMark, Str)? {
-  claim (result is not none) == numerals.begins_with_dash(after)
+// in a row. Given what follows the digits, this returns any such mark, and the rest of the text.
+fn cut_dash(after: Str) -> (DecimalMark?, Str) {
+  claim (result.0 is not none) == numerals.begins_with_dash(after)
 
   mark: DecimalMark = match after.bytes.first() {
     some('.') => :point
     some(',') => :comma
-    else => return none
+    else => return (none, after)
   }
 
-  var rest: Str = try strip_dash(after[1..])
+  var rest: Str = strip_dash(after[1..]) else return (none, after)
   while strip_dash(rest) is some(shorter) { rest = shorter }
   (mark, rest)
 }
@@ -85,18 +94,15 @@ fn strip_dash(text: Str) -> Str? { text.strip_prefix("-") else try text.strip_pr
 
 // Whether the text's digits are a whole amount with such a dash, whatever surrounds them.
 pub fn has_dash_for_decimals(text: Str) -> Bool {
-  start = text.bytes.find_where(byte => byte.is_digit()) else return false
-  last = text.bytes.find_last_where(byte => byte.is_digit()) else return false
-  cut_dash(text[last + 1..]) is some((mark, _)) and is_whole(text[start..last + 1], mark)
+  parts = parts_of(text) else return false
+  parts.mark_before_dash is some(mark) and is_whole(parts.number, mark)
 }
 
 // Whether an amount has a minus sign, brackets or CR. A dash for the decimals isn't a sign.
 pub fn is_credit(amount: Str) -> Bool {
-  start = amount.bytes.find_where(byte => byte.is_digit()) else return false
-  last = amount.bytes.find_last_where(byte => byte.is_digit()) else return false
-  after = amount[last + 1..]
-  (opening, _) = signs_and_word(amount[..start])
-  (closing, suffix) = signs_and_word(if cut_dash(after) is some((_, rest)) { rest } else { after })
+  parts = parts_of(amount) else return false
+  (opening, _) = signs_and_word(parts.before)
+  (closing, suffix) = signs_and_word(parts.after)
   opening == "-" or closing == "-" or closing == ")" or suffix.ends_with("cr")
 }
 

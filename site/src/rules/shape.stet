@@ -65,7 +65,7 @@ fn count_doubtful(row: Row, separator: Ascii?) -> Int {
   var count = 0
   for before, cell in later {
     continues_name = cell.starts_with(" ") and not is_spaced_out and not is_number(cell)
-    if continues_name or are_thousands(row.cells[before], cell) { count += 1 }
+    if continues_name or may_be_one_amount(row.cells[before], cell) { count += 1 }
   }
 
   count
@@ -74,7 +74,7 @@ fn count_doubtful(row: Row, separator: Ascii?) -> Int {
 const digits = ascii_set("0123456789")
 
 // As with "$1" and "200.50".
-fn are_thousands(before: Str, after: Str) -> Bool {
+fn may_be_one_amount(before: Str, after: Str) -> Bool {
   start = before.bytes.find_in(digits) else return false
   before.size - start <= 3
     and before.bytes.skip(start, digits) == before.size
