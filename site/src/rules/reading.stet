@@ -51,7 +51,6 @@ pub fn read(text: Str, mark: DecimalMark) -> Reading {
   }
 
   // A plain run of digits is never turned away, and nor is one with decimals or thousands.
-  claim if numerals.is_run(text) { result is not :unreadable }
   claim if numerals.is_plain(text, mark) { result is not :unreadable }
 
   whole_digits = notation.count_whole_digits(text, mark) else return :unreadable
