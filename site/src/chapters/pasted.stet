@@ -7,6 +7,7 @@ import ../rules/findings
 import ../rules/grid { Layout }
 import ../rules/layout_guess
 import ../rules/ledger
+import ../rules/mark_guess
 import ../rules/names { Names }
 import ../rules/notation { DecimalMark }
 import ../rules/pasted_text
@@ -52,7 +53,7 @@ pub live names_column: Size? = match @chosen.names {
 
 pub live owners = @names_column.map(index => Names(@cells.name_cells(index)))
 pub live entries = @cells.entries(@column)
-live likely_mark = ledger.likely_mark(@entries)
+live likely_mark = mark_guess.likely_mark(@entries)
 pub live mark = @chosen.mark else @likely_mark
 pub live tally = ledger.tally(@entries, @mark)
 pub live postings = ledger.postings(@entries, @mark)

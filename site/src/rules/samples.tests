@@ -4,6 +4,7 @@ import ./column_guess
 import ./grid
 import ./layout_guess
 import ./ledger { Entry, Posting }
+import ./mark_guess
 import ./pasted_text
 import ./reading
 
@@ -80,7 +81,7 @@ pub fn summary(pasted: Str) -> Text {
   text = pasted_text.tidy(pasted)
   cells = grid.split(text, layout_guess.likely_layout(text))
   entries = cells.entries(column_guess.likely_column(cells))
-  tally = ledger.tally(entries, ledger.likely_mark(entries))
+  tally = ledger.tally(entries, mark_guess.likely_mark(entries))
   parts = tally.amounts.map(it => it.written())
     + tally.zeros.map(entry => "zero@{entry.line}")
     + tally.unreadable.map(entry => "?@{entry.line}")

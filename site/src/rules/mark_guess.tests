@@ -1,4 +1,5 @@
 import sim
+import ./ledger { tally }
 import ./reading { amount_of }
 import ./samples { summary }
 
