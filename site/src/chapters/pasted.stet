@@ -80,13 +80,14 @@ pub live endings = Map.of(
 
 pub fn edit_text(text: Str) {
   // What was chosen for one list would silently misread the next.
-  if not edits.is_same_list(@text, text) { @chosen = Choices {} }
+  if not edits.is_same_list(@text, text, :edited) { @chosen = Choices {} }
   @text = text
 }
 
 // A file may be her own list again, corrected or sorted in a spreadsheet.
 pub fn work_from_file(text: Str) -> Work {
-  Work { text, choices: if edits.share_most_lines(@text, text) { @chosen } else { Choices {} } }
+  is_same = edits.is_same_list(@text, text, :file_opened)
+  Work { text, choices: if is_same { @chosen } else { Choices {} } }
 }
 
 // Returns what was there before.

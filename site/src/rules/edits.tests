@@ -18,7 +18,9 @@ test "a list that's sorted, with under half of its lines corrected, is the same 
   for place in added { changed.push((place, "Cole,{place}")) }
   before = lines.map(line => "Acme,{line.amount}").join(ending)
   after = changed.sorted_by(it => it.0).map(it => it.1).join("\n")
-  expect is_same_list(before, after) and is_same_list(after, before)
+  for change in Change.all {
+    expect is_same_list(before, after, change) and is_same_list(after, before, change)
+  }
 }
 
 test "lists that begin and end differently are the same just if they share over half" {
@@ -27,5 +29,6 @@ test "lists that begin and end differently are the same just if they share over 
   middle = List.filled_by(shared, i => "Acme,{i}")
   one = [Text("a")] + middle + List.filled_by(own - 1, i => "{i}a")
   other = [Text("b")] + middle.reversed() + List.filled_by(others - 1, i => "{i}b")
-  expect is_same_list(one.join(ending), other.join(ending)) == (shared > min(own, others))
+  expect is_same_list(one.join(ending), other.join(ending), each(Change.all))
+    == (shared > min(own, others))
 }
