@@ -91,14 +91,15 @@ fn copy_note() {
 
   net = total.net(pasted.postings)
   note = working_paper.write(
-    source, pasted.tally, net, pasted.selected, pasted.compared, pasted.found, pasted.endings,
+    source, pasted.tally, net, pasted.selected, pasted.compared, pasted.found,
+    pasted.name_sentences,
   )
   await clipboard.put(note, notice: "The note is copied.")
 }
 
 view OwnVerdict() {
   <VerdictCard findings={pasted.found}>
-    view after_cause(spike) { "{pasted.endings.get(spike.digit) else ""}" }
+    view after_cause(spike) { "{pasted.name_sentences.get(spike.digit) else ""}" }
     view beside_spike(spike) {
       for finding in [trace.Finding.spike(spike.digit)] + trace.findings_within(spike)
           key wording.rows_title(finding) {

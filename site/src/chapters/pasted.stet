@@ -13,6 +13,8 @@ import ../rules/notation { DecimalMark }
 import ../rules/pasted_text
 import ../rules/repeats
 import ../rules/selection
+import ../rules/spikes { Spike }
+import ../rules/trace
 import ../rules/wording
 
 pub var text = ""
@@ -69,14 +71,15 @@ pub live found = if @selected.set_aside.is_empty() {
 
 pub live compared = comparison.compare(@whole, @found)
 
-// What's added to each spike's text, by its digit.
-pub live endings = Map.of(
-  @found.spikes,
-  spike => (
-    spike.digit,
-    @owners.map(it => wording.whose_sentences(spike, it, @postings, @selected.set_aside)) else "",
-  ),
-)
+// The sentences that single out a name, by the digit of the spike whose text they end.
+pub live name_sentences = Map.of(@found.spikes, spike => (spike.digit, sentences_for(spike)))
+
+fn sentences_for(spike: Spike) -> Text {
+  known = @owners else return ""
+  wording.name_sentences(
+    trace.single_out(spike, known, @postings, @selected.set_aside, @found.spikes)
+  )
+}
 
 pub fn edit_text(text: Str) {
   // What was chosen for one list would silently misread the next.

@@ -1,7 +1,8 @@
-// Follows a finding back to the rows that it counted.
+// Follows a finding back to the rows that it counted, and to the name that has most of them.
 import ./amount { Amount, Digit }
 import ./findings
 import ./ledger { Posting }
+import ./names { Majority, Names }
 import ./repeats { Repeat }
 import ./spikes { Spike }
 
@@ -72,6 +73,25 @@ pub fn rows_of(
       postings.filter(it => spike.together.any(repeat => repeat.amount == it.amount))
     }
   }
+}
+
+// A name that has over half of a finding's rows. The sizes count every name's rows.
+pub data SingledOut { finding: Finding, most: Majority, finding_size: Size, tested_size: Size }
+
+// Goes through the findings within `spike`, which has to be one of `spikes`.
+pub fn single_out(
+  spike: Spike,
+  owners: Names,
+  postings: [Posting],
+  set_aside: [Amount],
+  spikes: [Spike],
+) -> List<SingledOut> {
+  tested_rows = postings.filter(it => not set_aside.has(it.amount))
+  findings_within(spike).filter_map(finding => {
+    rows = rows_of(finding, postings, set_aside, spikes) else panic("the spike has it")
+    most = try owners.majority(rows, tested_rows)
+    SingledOut { finding, most, finding_size: rows.size, tested_size: tested_rows.size }
+  })
 }
 
 // Every finding of a spike opens, with just as many rows as the spike's text says. It requires what

@@ -4,12 +4,11 @@ import ./comparison { Comparison }
 import ./findings { Findings }
 import ./grid { Span }
 import ./ledger { Posting }
-import ./names { Names }
 import ./range { Range }
 import ./repeats { Repeat }
 import ./spikes { Spike }
 import ./total
-import ./trace { Finding }
+import ./trace { Finding, SingledOut }
 import ./verdict { Verdict }
 
 pub const caution = "A mismatch is not proof of fraud."
@@ -86,23 +85,14 @@ fn extent(spike: Spike, repeats: [Repeat]) -> Text {
   if explained >= 1.0 { "all" } else if explained > 0.5 { "most" } else { "part" }
 }
 
-// What a spike's text ends with: a sentence for each of its findings that's mostly one name's.
-pub fn whose_sentences(
-  spike: Spike,
-  owners: Names,
-  postings: [Posting],
-  set_aside: [Amount],
-) -> Text {
-  tested = postings.filter(it => not set_aside.has(it.amount))
+// These end a spike's text, so each has a space before it.
+pub fn name_sentences(singled_out: [SingledOut]) -> Text {
   var said = ""
-  for finding in trace.findings_within(spike) {
-    rows = trace.rows_of(finding, postings, set_aside, [copy spike]) else panic("the spike has it")
-    most = owners.majority(rows, tested) else continue
-
+  for it in singled_out {
     // A quoted name may run over several lines.
-    said.add(" {most.name.replace("\n", " ")} has {most.count.with_commas()} of the ")
-    said.add("{rows.size.with_commas()} {whereabouts(finding)}, and ")
-    said.add("{most.tested_count.with_commas()} of all {tested.size.with_commas()} tested.")
+    said.add(" {it.most.name.replace("\n", " ")} has {it.most.count.with_commas()} of the ")
+    said.add("{it.finding_size.with_commas()} {whereabouts(it.finding)}, and ")
+    said.add("{it.most.tested_count.with_commas()} of all {it.tested_size.with_commas()} tested.")
   }
 
   said

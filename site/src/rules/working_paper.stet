@@ -20,7 +20,7 @@ pub data Source {
   long_rows: List<Span>,
 }
 
-// `endings` has what the page adds to each spike's text, by its digit.
+// `name_sentences` has those that end each spike's text, by its digit.
 pub fn write(
   source: Source,
   tally: Ledger,
@@ -28,14 +28,14 @@ pub fn write(
   selected: Selection,
   compared: Comparison?,
   found: Findings,
-  endings: Map<Digit, Text>,
+  name_sentences: Map<Digit, Text>,
 ) -> Text {
   sections = [
     ["First-digit test"],
     source_lines(source),
     population(tally, selected, compared) + ["Net total: {net.written()}"],
     wording.checks(found).map(check => "{check.answer()} {check.detail}"),
-    conclusion(found, endings),
+    conclusion(found, name_sentences),
     digit_lines(found),
   ]
 
@@ -76,12 +76,12 @@ fn population(tally: Ledger, selected: Selection, compared: Comparison?) -> List
   lines
 }
 
-fn conclusion(found: Findings, endings: Map<Digit, Text>) -> List<Text> {
+fn conclusion(found: Findings, name_sentences: Map<Digit, Text>) -> List<Text> {
   var lines: List<Text> = ["{wording.headline(found.verdict)}. {wording.advice(found.verdict)}"]
   if wording.statistics(found) is some(figures) { lines.push(figures) }
   lines + found.spikes.map(spike => {
-    ending = endings.get(spike.digit) else ""
-    "{wording.spike_title(spike)} {wording.spike_cause(spike)}{ending}"
+    about_names = name_sentences.get(spike.digit) else ""
+    "{wording.spike_title(spike)} {wording.spike_cause(spike)}{about_names}"
   })
 }
 
