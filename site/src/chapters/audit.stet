@@ -6,7 +6,6 @@ import ../parts/cloud { Cloud }
 import ../parts/digit_chart { DigitChart }
 import ../parts/verdict_card { VerdictCard }
 import ../rules/scene
-import ../rules/total
 import ../rules/trace
 import ../rules/verdict
 import ../rules/wording
@@ -80,20 +79,7 @@ view Result() {
 }
 
 fn copy_note() {
-  source = working_paper.Source {
-    layout: pasted.layout,
-    mark: pasted.mark,
-    short_headings: pasted.short_headings,
-    column: pasted.column,
-    names_column: pasted.names_column,
-    long_rows: pasted.long_rows,
-  }
-
-  net = total.net(pasted.postings)
-  note = working_paper.write(
-    source, pasted.tally, net, pasted.selected, pasted.compared, pasted.found,
-    pasted.name_sentences,
-  )
+  note = working_paper.write(pasted.results())
   await clipboard.put(note, notice: "The note is copied.")
 }
 

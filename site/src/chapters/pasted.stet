@@ -12,8 +12,10 @@ import ../rules/names { Names }
 import ../rules/notation { DecimalMark }
 import ../rules/pasted_text
 import ../rules/repeats
+import ../rules/results { Results, Source }
 import ../rules/selection
 import ../rules/spikes { Spike }
+import ../rules/total
 import ../rules/trace
 import ../rules/wording
 
@@ -79,6 +81,28 @@ fn sentences_for(spike: Spike) -> Text {
   wording.name_sentences(
     trace.single_out(spike, known, @postings, @selected.set_aside, @found.spikes)
   )
+}
+
+// Views read the live values one by one instead, so that a change redoes only what depends on it.
+pub fn results() -> Results {
+  source = Source {
+    layout: @layout,
+    mark: @mark,
+    short_headings: @short_headings,
+    column: @column,
+    names_column: @names_column,
+    long_rows: @long_rows,
+  }
+
+  Results {
+    source,
+    tally: @tally,
+    net: total.net(@postings),
+    selected: @selected,
+    compared: @compared,
+    found: @found,
+    name_sentences: @name_sentences,
+  }
 }
 
 pub fn edit_text(text: Str) {
