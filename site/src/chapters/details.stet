@@ -1,19 +1,14 @@
 // The lists behind the figures: the values that repeat, and the entries that weren't tested.
 import fields
-import extra/data_table { column }
+import extra/data_table { Column, column }
+import ../parts/paged_table { PagedTable }
 import ../parts/written { Written }
 import ../rules/ledger { Entry }
+import ../rules/repeats { Repeat }
 import ./finding_rows { RowsButton }
 import ./pasted
 
 const rows_to_a_page = 6
-
-// `rank` is the repeat's place in pasted.all_repeats.
-data RepeatRow { rank: Int, times: Int }
-RepeatRow is fields.Fields
-
-data LeftOutRow { line: Int, text: Text, reason: Text }
-LeftOutRow is fields.Fields
 
 pub view Details() {
   <div class="pair from-top">
@@ -22,51 +17,50 @@ pub view Details() {
   </div>
 }
 
+data RepeatKeys { times: Int }
+RepeatKeys is fields.Fields
+
+type RepeatColumn = amount | times | rows | aside
+
+table repeat_column(kind: RepeatColumn) -> Column {
+  :amount => column("amount", "Amount", has_data: false)
+  :times  => column("times", "Times")
+  :rows   => column("rows", "Rows", has_data: false)
+  :aside  => column("aside", "Set aside", has_data: false)
+}
+
 view RepeatedValues() {
-  var query = data_table.Query { page_size: rows_to_a_page }
-  live rows = List.filled_by(pasted.all_repeats.size, rank => RepeatRow {
-    rank,
-    times: pasted.all_repeats[rank].count,
-  })
-
-  live columns = [
-    column("amount", "Amount", has_data: false),
-    column("times", "Times"),
-    column("rows", "Rows", has_data: false),
-    column("aside", "Set aside", has_data: false),
-  ]
-  live table =
-    data_table.table(@rows, row => "{row.rank}", @columns, @query, on.query: @query = value)
-
   <div class="stack repeats">
     <h3>"Repeated values"</h3>
-    if @rows.is_empty() {
+    if pasted.all_repeats.is_empty() {
       <p class="muted">"No amount appears more than once."</p>
     } else {
       <p class="muted">"Once you know why one repeats, set it aside to test the rest."</p>
-      <data_table.Table table={@table} label="Repeated values" cards={false}>
-        view cell(row, field) { <RepeatCell rank={row.rank} field={field}/> }
-      </data_table.Table>
-      if @rows.size > rows_to_a_page {
-        <data_table.Footer table={@table} label="Pages of repeated values"/>
-      }
     }
+    <PagedTable
+      items={pasted.all_repeats}
+      sort_keys={repeat => RepeatKeys { times: repeat.count }}
+      kinds={RepeatColumn.all}
+      column_for={repeat_column}
+      page_size={rows_to_a_page}
+      label="Repeated values"
+      pages_label="Pages of repeated values"
+      cell={RepeatCell}
+    />
   </div>
 }
 
-view RepeatCell(rank: Int, field: Str) {
-  repeat = pasted.all_repeats.get(rank) else return
-
-  match field {
-    "amount" => <Written amount={repeat.amount}/>
-    "times" => "{repeat.count.with_commas()}"
-    "rows" => <RowsButton
+view RepeatCell(repeat: Repeat, kind: RepeatColumn) {
+  match kind {
+    :amount => <Written amount={repeat.amount}/>
+    :times => "{repeat.count.with_commas()}"
+    :rows => <RowsButton
       finding={:value(repeat.amount)}
       aria-label="Show the rows of {repeat.amount.written()}"
     >
       "Show"
     </RowsButton>
-    else => <input
+    :aside => <input
       type="checkbox"
       aria-label="Leave out {repeat.amount.written()}"
       checked={pasted.selected.set_aside.has(repeat.amount)}
@@ -75,17 +69,20 @@ view RepeatCell(rank: Int, field: Str) {
   }
 }
 
+data LeftOutRow { line: Int, text: Text, reason: Text }
+LeftOutRow is fields.Fields
+
+type LeftOutColumn = line | text | reason
+
+table left_out_column(kind: LeftOutColumn) -> Column {
+  :line   => column("line", "Line")
+  :text   => column("text", "Entry", cell_class: "wrap")
+  :reason => column("reason", "Why")
+}
+
 view LeftOut() {
-  var query = data_table.Query { page_size: rows_to_a_page }
   live rows = pasted.tally.unreadable.map(it => left_out(it, "Unreadable"))
     + pasted.tally.zeros.map(it => left_out(it, "Zero"))
-  live columns = [
-    column("line", "Line"),
-    column("text", "Entry", cell_class: "wrap"),
-    column("reason", "Why"),
-  ]
-  live table =
-    data_table.table(@rows, row => "{row.line}", @columns, @query, on.query: @query = value)
 
   <div class="stack left-out">
     <h3>"Zeros and unreadable entries"</h3>
@@ -93,12 +90,26 @@ view LeftOut() {
       <p class="muted">"There are none. Every entry has a first digit."</p>
     } else {
       <p class="muted">"A heading belongs here, but a mistyped amount is worth mending."</p>
-      <data_table.Table table={@table} label="Zeros and unreadable entries" cards={false}/>
-      if @rows.size > rows_to_a_page {
-        <data_table.Footer table={@table} label="Pages of entries"/>
-      }
     }
+    <PagedTable
+      items={@rows}
+      sort_keys={row => row}
+      kinds={LeftOutColumn.all}
+      column_for={left_out_column}
+      page_size={rows_to_a_page}
+      label="Zeros and unreadable entries"
+      pages_label="Pages of entries"
+      cell={LeftOutCell}
+    />
   </div>
+}
+
+view LeftOutCell(row: LeftOutRow, kind: LeftOutColumn) {
+  match kind {
+    :line => "{row.line}"
+    :text => "{row.text}"
+    :reason => "{row.reason}"
+  }
 }
 
 fn left_out(entry: Entry, reason: Str) -> LeftOutRow {

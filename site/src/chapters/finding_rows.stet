@@ -1,9 +1,9 @@
 // The rows behind one finding, what they come to and whose they are.
-import fields
 import icons { Icon }
 import page
-import extra/data_table { column }
+import extra/data_table { Column, column }
 import ../parts/clipboard
+import ../parts/paged_table { PagedTable, Unsorted }
 import ../rules/ledger { Posting }
 import ../rules/names { Names, Share }
 import ../rules/spreadsheet
@@ -84,75 +84,78 @@ fn copy_rows(rows: [Posting]) {
   await clipboard.put(spreadsheet.write(pasted.cells, rows), notice: "The rows are copied.")
 }
 
-// `index` is the row's place in pasted.cells.
-data Listed { index: Size }
-Listed is fields.Fields
+type RowColumn = line | pasted(Size)
 
 view Rows(title: Str, rows: [Posting]) {
-  var query = data_table.Query { page_size: rows_to_a_page }
-  live listed = rows.map(posting => Listed { index: posting.row })
   live headings = pasted.cells.whole_headings()
-  live columns = [column("line", "Line", has_data: false)]
-    + List.filled_by(@headings.size, at => column("{at}", @headings[at], has_data: false))
-  live table =
-    data_table.table(@listed, row => "{row.index}", @columns, @query, on.query: @query = value)
+  live kinds = [RowColumn.line] + List.filled_by(@headings.size, at => RowColumn.pasted(at))
+
+  fn row_column(kind: RowColumn) -> Column {
+    match kind {
+      :line => column("line", "Line", has_data: false)
+      :pasted(at) => column("{at}", @headings[at], has_data: false)
+    }
+  }
 
   <div class="stack listed">
     <h4>"As they were pasted"</h4>
-    <data_table.Table table={@table} label={title} cards={false}>
-      view cell(row, field) { <Cell index={row.index} field={field}/> }
-    </data_table.Table>
-    if rows.size > rows_to_a_page { <data_table.Footer table={@table} label="Pages of rows"/> }
+    <PagedTable
+      items={rows}
+      sort_keys={_ => Unsorted {}}
+      kinds={@kinds}
+      column_for={row_column}
+      page_size={rows_to_a_page}
+      label={title}
+      pages_label="Pages of rows"
+      cell={RowCell}
+    />
   </div>
 }
 
-view Cell(index: Size, field: Str) {
-  row = pasted.cells.rows.get(index) else return
+view RowCell(posting: Posting, kind: RowColumn) {
+  row = pasted.cells.rows.get(posting.row) else return
 
-  if field.to_int() is some(at) {
-    <span class="as-written">{row.cell(at)}</span>
-  } else {
-    "{row.line.with_commas()}"
+  match kind {
+    :line => "{row.line.with_commas()}"
+    :pasted(at) => <span class="as-written">{row.cell(at)}</span>
   }
 }
 
-// `rank` is the name's place in the order that they're listed in.
-data Ranked { rank: Size }
-Ranked is fields.Fields
+type ShareColumn = name | count | net
+
+table share_column(kind: ShareColumn) -> Column {
+  :name  => column("name", "Name", cell_class: "wrap", has_data: false)
+  :count => column("count", "Rows", numeric: true, has_data: false)
+  :net   => column("net", "Net total", numeric: true, has_data: false)
+}
 
 view Shares(owners: Names, rows: [Posting]) {
-  var query = data_table.Query { page_size: rows_to_a_page }
   live shares = owners.shares(rows)
-  live ranked = List.filled_by(@shares.size, rank => Ranked { rank })
-  live columns = [
-    column("name", "Name", cell_class: "wrap", has_data: false),
-    column("count", "Rows", numeric: true, has_data: false),
-    column("net", "Net total", numeric: true, has_data: false),
-  ]
-  live table =
-    data_table.table(@ranked, row => "{row.rank}", @columns, @query, on.query: @query = value)
 
   <div class="stack shares">
     <h4>"Whose they are"</h4>
-    <data_table.Table table={@table} label="Whose they are" cards={false}>
-      view cell(row, field) {
-        if @shares.get(row.rank) is some(share) {
-          <ShareCell owners={owners} share={share} field={field}/>
-        }
-      }
-    </data_table.Table>
-    if @shares.size > rows_to_a_page { <data_table.Footer table={@table} label="Pages of names"/> }
+    <PagedTable
+      items={@shares}
+      sort_keys={_ => Unsorted {}}
+      kinds={ShareColumn.all}
+      column_for={share_column}
+      page_size={rows_to_a_page}
+      label="Whose they are"
+      pages_label="Pages of names"
+    >
+      view cell(share, kind) { <ShareCell owners={owners} share={share} kind={kind}/> }
+    </PagedTable>
   </div>
 }
 
-view ShareCell(owners: Names, share: Share, field: Str) {
-  match field {
-    "name" => if owners.name_of(share) is some(name) {
+view ShareCell(owners: Names, share: Share, kind: ShareColumn) {
+  match kind {
+    :name => if owners.name_of(share) is some(name) {
       {name}
     } else {
       <span class="muted">"(no name)"</span>
     }
-    "count" => "{share.rows.size.with_commas()}"
-    else => "{total.net(share.rows).written()}"
+    :count => "{share.rows.size.with_commas()}"
+    :net => "{total.net(share.rows).written()}"
   }
 }
