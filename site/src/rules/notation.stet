@@ -101,6 +101,7 @@ pub fn has_dash_for_decimals(text: Str) -> Bool {
 // Whether an amount has a minus sign, brackets or CR. A dash for the decimals isn't a sign.
 pub fn is_credit(amount: Str) -> Bool {
   parts = parts_of(amount) else return false
+  if parts.before.is_empty() and parts.after.is_empty() { return false }
   (opening, _) = signs_and_word(parts.before)
   (closing, suffix) = signs_and_word(parts.after)
   opening == "-" or closing == "-" or closing == ")" or suffix.ends_with("cr")
@@ -139,7 +140,9 @@ fn is_grouped(whole: Str, mark: DecimalMark) -> Bool {
   claim if numerals.is_in_threes(whole, mark) { result }
 
   separators: List<Str> = [mark.other, " ", "\u{a0}", "\u{202f}", "\u{2009}", "'", "’"]
-  separators.any(separator => are_thousands(whole.split_text(separator)))
+  separators.any(
+    separator => whole.contains(separator) and are_thousands(whole.split_text(separator))
+  )
 }
 
 // The groups are in threes, or as in India, in twos before the last three.
