@@ -1,5 +1,5 @@
 import test_tabs { BrowserTab, css, open_tab }
-import ./pages { paste }
+import ./pages { headline, paste, spike_text, tally }
 import ./rules/examples { Example }
 
 with test_tabs
@@ -72,4 +72,26 @@ test "nothing that a reader does makes it panic" {
   tab = open_tab("/")
   tab.set_frame_rate(2)
   tab.run_random_steps(80)
+}
+
+test "README.md's example runs as it's shown" {
+  tab = open_tab("/")
+  tab.set_frame_rate(4)
+  tab.click("Test yours")
+  paste(tab, [
+    "Supplier,Amount", "Acme,120.00", "Bolt,59.00", "Bolt,59.00", "Cole,(18.50)", "Dale,0.00",
+    "Eve,n/a",
+  ])
+  expect tally(tab) == "Tested 4, Zeros 1, Unreadable 2"
+  expect headline(tab, "audit") == "No verdict: too few amounts"
+  tab.click("Show the rows of 59.00")
+  expect tab.is_visible("2 rows, 0 credits and a net total of 118.00.")
+  tab.click("A year of supplier invoices")
+  expect headline(tab, "audit") == "Doesn't match Benford's law"
+  expect tab.is_visible("206 begin with 5, where about 94 would be expected.")
+  expect spike_text(tab, 5)
+    .starts_with("59.00 appears 132 times, which explains all of the excess.")
+  tab.click("Set aside 59.00")
+  tab.click("Set aside 850.00")
+  expect headline(tab, "audit") == "Close to Benford's law"
 }
